@@ -1,0 +1,127 @@
+// Versions, and their order. Any text is a version, since clients send all sorts.
+
+const digit_set = ascii_set("0123456789")
+const punctuation = ascii_set_where(byte => not byte.is_digit() and not byte.is_letter())
+const word_ends = ascii_set_where(byte => not byte.is_letter())
+
+// A version such as "120.0.6099", "10_15_7" or "4.0b2". It prints as it was written, but compares
+// by value, so "1.0" equals "1".
+pub type Version { spelling: Text, parts: List<Part> }
+
+Version is Equal {
+  fn equals(self, other: Version) -> Bool { @parts == other.parts }
+}
+
+Version is Shown {
+  fn text(self) -> Text { @spelling }
+}
+
+// A number is kept as its digits, so that none is too large. Zero has no digits.
+type Digits = List<u8> where it.all(byte => byte.is_digit()) and it.first() != '0'
+
+type Part = word(List<u8>) | number(Digits)
+
+pub fn Version.new(text: Str) -> Version {
+  has_v_prefix = text.bytes is ['v' | 'V', '0'..='9', ..]
+  Version { spelling: text, parts: parts_of(text.bytes[if has_v_prefix { 1 } else { 0 }..]) }
+}
+
+// The first part that differs decides. If one version ends there, a number makes the other later
+// and a word makes it earlier, so 4.0b2 comes before 4, and 4 before 4.0.1.
+pub fn Version.is_before(self, other: Version) -> Bool {
+  claim every i in 0..min(@parts.size, other.parts.size) {
+    if @parts[..i] == other.parts[..i]
+        and @parts[i] is :number(a)
+        and other.parts[i] is :number(b)
+        and value(a) != value(b) {
+      result == (value(a) < value(b))
+    }
+  }
+
+  at = @parts.common_prefix(other.parts).size
+  our_part: read Part? = @parts.get(at)
+  their_part: read Part? = other.parts.get(at)
+  match (our_part, their_part) {
+    (some(:number(ours)), some(:number(theirs))) => is_smaller(ours, theirs)
+    (some(:word(ours)), some(:word(theirs))) => ours.less(theirs)
+    (some(:word(_)), _) | (_, some(:number(_))) => true
+    else => false
+  }
+}
+
+pub fn Version.is_at_least(self, other: Version) -> Bool { not @is_before(other) }
+
+// Each run of digits is a number, each run of letters is a word, and punctuation only separates.
+fn parts_of(bytes: [u8]) -> List<Part> {
+  var parts = List<Part>(), at = bytes.skip(0, punctuation)
+  while at < bytes.size {
+    start = at
+    if bytes[at].is_digit() {
+      at = bytes.skip(at, digit_set)
+      parts.push(:number(without_leading_zeros(bytes[start..at])))
+    } else {
+      at += bytes[at..].find_in_or_end(word_ends)
+      drop_trailing_zeros(edit parts)
+      parts.push(:word(bytes[start..at].lower_ascii()))
+    }
+
+    at = bytes.skip(at, punctuation)
+  }
+
+  drop_trailing_zeros(edit parts)
+  parts
+}
+
+// This makes 4.0.0 the same as 4, and 4.0b2 the same as 4b2.
+fn drop_trailing_zeros(edit parts: List<Part>) {
+  while parts.last() is some(:number([])) { _ = parts.pop() }
+}
+
+fn without_leading_zeros(digits: [u8]) -> Digits {
+  proved require are_digits(digits)
+  claim value(result) == value(digits)
+
+  zeros = digits.skip(0, "0")
+  proof leading_zeros_add_nothing(digits, zeros)
+  digits[zeros..].list()
+}
+
+fn is_smaller(a: Digits, b: Digits) -> Bool {
+  claim result == (value(a) < value(b))
+
+  proof digits_sort_by_value(a, b)
+  if a.size == b.size { a.less(b) } else { a.size < b.size }
+}
+
+spec fn value(digits: [u8]) -> Int { value_of_digits(digits, 10) }
+
+spec fn are_digits(bytes: [u8]) -> Bool {
+  every byte in bytes { '0' <= byte <= '9' }
+}
+
+proof fn leading_zeros_add_nothing(digits: [u8], zeros: Int) {
+  require 0 <= zeros <= digits.size, every i in 0..zeros { digits[i] == '0' }
+  claim value(digits[zeros..]) == value(digits)
+
+  last = digits.size - 1
+  if last >= 0 { leading_zeros_add_nothing(digits[..last], min(zeros, last)) }
+}
+
+proof fn digits_sort_by_value(a: [u8], b: [u8]) {
+  require are_digits(a), a.size == 0 or a[0] != '0'
+  require are_digits(b), b.size == 0 or b[0] != '0'
+  claim (value(a) == value(b)) == (a == b)
+  claim (value(a) < value(b)) == if a.size == b.size { a.less(b) } else { a.size < b.size }
+  decreases a.size + b.size
+
+  if a.size + b.size == 0 { return }
+  digits_sort_by_value(a[..max(a.size - 1, 0)], b[..max(b.size - 1, 0)])
+  if a.size == b.size { last_byte_breaks_a_tie(a, b, a.size - 1) }
+}
+
+proof fn last_byte_breaks_a_tie(a: [u8], b: [u8], last: Int) {
+  require last >= 0, a.size == last + 1, b.size == last + 1
+  claim a.less(b) == (a[..last].less(b[..last]) or a[..last] == b[..last] and a[last] < b[last])
+
+  if last > 0 { last_byte_breaks_a_tie(a[1..], b[1..], last - 1) }
+}
