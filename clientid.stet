@@ -7,6 +7,13 @@ pub module
 must only panic explicitly
 must terminate
 
+import ./src/syntax
 import ./src/version
 
 pub type Version = version.Version
+pub type UserAgent = syntax.UserAgent
+pub type Token = syntax.Token
+pub type Comment = syntax.Comment
+
+// Splits a string into products and comments. It accepts any string.
+pub fn parse(text: Str) -> UserAgent { syntax.parse(text) }
