@@ -1,0 +1,71 @@
+// Finds the tokens that a rule asks for.
+import ./syntax { Token }
+import ./version { Version }
+
+// A string's tokens, indexed so that a pattern is only tried where its first word is.
+pub type TokenIndex {
+  pub readonly tokens: List<Token>,
+  pub readonly positions: Map<Text, List<Size>>,  // The key is a token's name in lower case.
+}
+
+pub fn TokenIndex.new(take tokens: List<Token>) -> TokenIndex {
+  claim identical(result.tokens, old tokens)
+
+  var positions = Map<Text, List<Size>>()
+  for at, token in tokens {
+    positions.get_or_insert(token.name.lower_ascii(), []).push(at)
+  }
+
+  TokenIndex { tokens, positions }
+}
+
+// One or more tokens in a row, such as "Chrome" or "Windows NT 6.1".
+pub type Pattern { words: List<Word> } where words.size > 0
+
+type Word { name: Text, version: Version?, continues_phrase: Bool }
+
+// A pattern is read just as a user-agent string is, so it can be copied out of one. Returns none if
+// the text has no tokens.
+pub fn Pattern.parse(text: Str) -> Pattern? {
+  words = syntax.parse(text).tokens.map(token => Word {
+    name: token.name.lower_ascii(),
+    version: token.version,
+    continues_phrase: token.continues_phrase,
+  })
+
+  if words.is_empty() { none } else { Pattern { words } }
+}
+
+// The name that it begins with, in lower case.
+pub fn Pattern.first_name(self) -> Str { @words[0].name }
+
+// The positions of the first and last tokens that a pattern matched.
+pub data Occurrence { first: Size, last: Size }
+
+pub fn Pattern.find_all(self, index: TokenIndex) -> List<Occurrence> {
+  claim every found in result { found.first <= found.last < index.tokens.size }
+
+  starts = index.positions.get(@first_name()) else return []
+  var found = List<Occurrence>()
+  for first in starts {
+    end = first + @words.size
+    if index.tokens.slice(first, end) is some(run) and @matches(run) {
+      found.push(Occurrence { first, last: end - 1 })
+    }
+  }
+
+  found
+}
+
+fn Pattern.matches(self, run: [Token]) -> Bool {
+  require run.size == @words.size
+
+  for at, word in @words {
+    token = run[at]
+    if not token.name.equals_no_case_ascii(word.name) { return false }
+    if word.version is not none and token.version != word.version { return false }
+    if at > 0 and token.continues_phrase != word.continues_phrase { return false }
+  }
+
+  true
+}

@@ -1,0 +1,30 @@
+fn find(pattern: Str, text: Str) -> List<(Int, Int)> {
+  parsed = Pattern.parse(pattern) else panic("the test's pattern has a token")
+  parsed.find_all(TokenIndex(syntax.parse(text).tokens))
+    .map(found => (Int(found.first), Int(found.last)))
+}
+
+test "a pattern matches whole names in any case, inside comments or outside" {
+  expect find("Chrome", "chrome/1 (CHROME) Chromebook HeadlessChrome/2 App/Chrome")
+    == [(0, 0), (1, 1)]
+}
+
+test "several words have to be in a row, with breaks in the same places" {
+  expect find("Mac OS X", "(Intel Mac  OS X 10_15)") == [(1, 3)]
+  expect find("Mac OS X", each("Mac OS", "Mac; OS X", "Mac OS (X)", "Mac new OS X")).is_empty()
+  expect find("KHTML, like", "KHTML like (KHTML; like)") == [(2, 3)]
+  expect find("a a", "a a a") == [(0, 1), (1, 2)]
+}
+
+test "a version in a pattern has to equal the token's" {
+  expect find("Windows NT 6.1", each("Windows NT 6.1", "Windows NT/6.01.0")) == [(0, 1)]
+  expect find("Windows NT 6.1", each("Windows NT", "Windows NT 6.10", "Windows NT 6.1.2"))
+    .is_empty()
+}
+
+test "a pattern needs a token" { expect Pattern.parse(each("", " ", "(;)")) is none }
+
+test "any string with a token matches itself" (text: Text) {
+  count = syntax.parse(text).tokens.size
+  if count > 0 { expect find(text, text) == [(0, count - 1)] }
+}
