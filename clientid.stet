@@ -7,6 +7,7 @@ pub module
 must only panic explicitly
 must terminate
 
+import ./src/rules
 import ./src/syntax
 import ./src/version
 
@@ -14,6 +15,12 @@ pub type Version = version.Version
 pub type UserAgent = syntax.UserAgent
 pub type Token = syntax.Token
 pub type Comment = syntax.Comment
+pub type Kind = rules.Kind
+pub type Rule = rules.Rule
+pub type VersionSource = rules.VersionSource
+pub type Identity = rules.Identity
+pub type BadRule = rules.BadRule
+pub type Flaw = rules.Flaw
 
 // Splits a string into products and comments. It accepts any string.
 pub fn parse(text: Str) -> UserAgent { syntax.parse(text) }

@@ -1,0 +1,196 @@
+// The rules that say which tokens indicate which identity, and the search for those that match.
+import ./patterns { Occurrence, Pattern, TokenIndex }
+import ./syntax { Token }
+import ./version { Version }
+
+pub type Kind = client | engine | platform
+
+// Says that a token indicates an identity. An identity matches if any of its rules does.
+pub data Rule {
+  kind: Kind,
+  name: Text,
+  token: Text,  // As it's written in a string, such as "Edg", "Mac OS X" or "Trident/7.0".
+  also: List<Text> = [],  // Other tokens that all have to be there.
+  at_least: Text? = none,  // The lowest version that `token` may have.
+  below: Text? = none,  // The first version that's too high.
+  version: VersionSource = :own,
+}
+
+// Where the identity's version is read.
+pub type VersionSource =
+  | own         // From the rule's token.
+  | from(Text)  // From another token, which needn't be there.
+  | unknown     // Nowhere, since the token's version isn't the identity's.
+
+// A client, an engine or a platform that a string matched.
+pub data Identity {
+  name: Text,
+  version: Version?,      // The highest that its rules found.
+  evidence: List<Token>,  // All the tokens that its rules used, in the string's order.
+}
+
+// Each of these is a mistake that would otherwise leave a rule silently useless.
+pub table Flaw | description: Str {
+  blank_name   | "has a blank name"
+  blank_token  | "has a blank token"
+  empty_range  | "allows no version"
+}
+
+pub data BadRule { rule: Rule, flaw: Flaw }
+
+BadRule is Shown {
+  fn text(self) -> Text {
+    "a rule for the {@rule.kind} \"{@rule.name}\" {@flaw.description}"
+  }
+}
+
+// The rules of one kind. They're filed under their token's first name, so that a string only tries
+// those that it could match.
+pub type RuleSet { matchers: Map<Text, List<Matcher>> }
+
+pub fn RuleSet.new(kind: Kind, rules: [Rule]) -> RuleSet fails BadRule {
+  var matchers = Map<Text, List<Matcher>>()
+  for rule in rules {
+    if rule.kind != kind { continue }
+    matcher = Matcher(rule) catch flaw { fail BadRule { rule, flaw } }
+    matchers.get_or_insert(matcher.token.first_name(), []).push(matcher)
+  }
+
+  RuleSet { matchers }
+}
+
+// Returns each identity that matches, sorted by name so that the rules' order can't show.
+pub fn RuleSet.matches(self, index: TokenIndex) -> List<Identity> {
+  claim every identity in result {
+    every token in identity.evidence {
+      any original in index.tokens { identical(token, original) }
+    }
+  }
+
+  var supports = Map<Text, Support>()
+  for first_name, _ in index.positions {
+    candidates = @matchers.get(first_name) else continue
+    for matcher in candidates {
+      support = matcher.support_in(index) else continue
+      edit total = supports.get_or_insert(matcher.name, Support {})
+      total.evidence.add_all(support.evidence)
+      total.versions.add_all(support.versions)
+    }
+  }
+
+  supports
+    .map((name, support) => support.identity(name, index.tokens))
+    .sorted_by(identity => identity.name[..])
+}
+
+// A rule whose tokens and versions have been parsed.
+type Matcher {
+  name: Text,
+  token: Pattern,
+  also: List<Pattern>,
+  at_least: Version?,
+  below: Version?,
+  version: ParsedSource,
+}
+
+type ParsedSource = own | from(Pattern) | unknown
+
+fn Matcher.new(rule: Rule) -> Matcher fails Flaw {
+  if rule.name.is_blank() { fail :blank_name }
+
+  at_least = rule.at_least.map(text => Version(text))
+  below = rule.below.map(text => Version(text))
+  if at_least is some(low) and below is some(high) and low.is_at_least(high) { fail :empty_range }
+
+  Matcher {
+    name: rule.name,
+    token: parse_pattern(rule.token),
+    also: rule.also.map(text => parse_pattern(text)),
+    at_least,
+    below,
+    version: match rule.version {
+      :own => :own
+      :from(text) => :from(parse_pattern(text))
+      :unknown => :unknown
+    },
+  }
+}
+
+fn parse_pattern(text: Str) -> Pattern { Pattern.parse(text) else fail Flaw.blank_token }
+
+// Returns none if the rule doesn't match.
+fn Matcher.support_in(self, index: TokenIndex) -> Support? {
+  hits = @token.find_all(index).filter(hit => @allows(index.tokens[hit.last]))
+  if hits.is_empty() { return none }
+
+  var support = Support {}
+  support.add_evidence(hits)
+  for pattern in @also {
+    others = pattern.find_all(index)
+    if others.is_empty() { return none }
+    support.add_evidence(others)
+  }
+
+  match @version {
+    :own => support.add_versions(hits)
+    :from(pattern) => {
+      sources = pattern.find_all(index)
+      support.add_evidence(sources)
+      support.add_versions(sources)
+    }
+    :unknown => {}
+  }
+
+  support
+}
+
+// A token with no version is outside every range.
+fn Matcher.allows(self, token: Token) -> Bool {
+  version = token.version else return @at_least is none and @below is none
+  if @at_least is some(low) and version.is_before(low) { return false }
+  if @below is some(high) and version.is_at_least(high) { return false }
+  true
+}
+
+// The positions of the tokens that speak for an identity, and of those that give its version.
+type Support { evidence: Set<Size> = Set(), versions: Set<Size> = Set() }
+
+fn Support.add_evidence(edit self, occurrences: [Occurrence]) {
+  for found in occurrences {
+    for at in found.first..=found.last { @evidence.add(at) }
+  }
+}
+
+fn Support.add_versions(edit self, occurrences: [Occurrence]) {
+  for found in occurrences { @versions.add(found.last) }
+}
+
+fn Support.identity(self, name: Str, tokens: [Token]) -> Identity {
+  Identity {
+    name,
+    version: highest_version(tokens_at(@versions, tokens)),
+    evidence: tokens_at(@evidence, tokens),
+  }
+}
+
+fn tokens_at(positions: Set<Size>, tokens: [Token]) -> List<Token> {
+  claim every token in result {
+    any original in tokens { identical(token, original) }
+  }
+
+  positions.keys()
+    .sorted()
+    .map(at => tokens.get(at) else panic("a match is among the tokens that were searched"))
+}
+
+// Of equal versions, such as "11" and "11.0", it returns the first.
+fn highest_version(tokens: [Token]) -> Version? {
+  var highest: Version? = none
+  for token in tokens {
+    version = token.version else continue
+    if highest is some(other) and other.is_at_least(version) { continue }
+    highest = version
+  }
+
+  highest
+}

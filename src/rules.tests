@@ -1,0 +1,59 @@
+// Writes each client that matches as "name version: evidence".
+fn matched(rules: [Rule], text: Str) -> List<Text> {
+  RuleSet(:client, rules).matches(TokenIndex(syntax.parse(text).tokens)).map(identity => {
+    version = identity.version else Version("?")
+    "{identity.name} {version}: {identity.evidence.map(token => token.text).join(", ")}"
+  })
+}
+
+fn client(name: Str, token: Str) -> Rule { Rule { kind: :client, name, token } }
+
+test "matches are sorted by name, and are all of one kind" {
+  rules = [
+    client("Edge", "Edg"),
+    client("Chrome", "Chrome"),
+    client("Opera", "OPR"),
+    Rule { kind: :engine, name: "Blink", token: "Chrome" },
+  ]
+  expect matched(rules, "Edg/2 Chrome/1") == ["Chrome 1: Chrome/1", "Edge 2: Edg/2"]
+  expect matched(rules, "curl/8").is_empty()
+}
+
+test "a rule needs all of its tokens, in any order" {
+  rules = [Rule { ..client("WebView", "Chrome"), also: ["Android", "wv"] }]
+  expect matched(rules, "(wv; Android 13) Chrome/9") == ["WebView 9: wv, Android 13, Chrome/9"]
+  expect matched(rules, each("(wv) Chrome/9", "(Android) Chrome/9", "(wv; Android)")).is_empty()
+}
+
+test "a range includes its low end and not its high end" {
+  rules = [Rule { ..client("App", "App"), at_least: "9", below: "11" }]
+  for text in ["App/9", "App/10", "App/10.99"] { expect matched(rules, text).size == 1 }
+  for text in ["App/8.9", "App/11.0", "App/100", "App"] { expect matched(rules, text).is_empty() }
+  expect matched(rules, "App/12 App/10") == ["App 10: App/10"]
+}
+
+test "the version can come from another token, or from nowhere" {
+  rules = [Rule { ..client("Safari", "Safari"), version: :from("Version") }]
+  expect matched(rules, "Version/17.1 Safari/605") == ["Safari 17.1: Version/17.1, Safari/605"]
+  expect matched(rules, "Safari/605") == ["Safari ?: Safari/605"]
+  expect matched([Rule { ..client("App", "Kit"), version: :unknown }], "Kit/3") == ["App ?: Kit/3"]
+}
+
+test "an identity's rules pool their evidence, and the highest version is reported" {
+  rules = [client("App", "a"), client("App", "b"), client("App", "a")]
+  expect matched(rules, "a/9 b/10 a/10.0 b") == ["App 10: a/9, b/10, a/10.0, b"]
+}
+
+test "a rule that could never work is refused" {
+  good = client("App", "App")
+  expect RuleSet(:client, [client(" ", "App")]) fails BadRule { flaw: :blank_name, .. }
+
+  blank =
+    each(client("App", ""), Rule { ..good, also: ["()"] }, Rule { ..good, version: :from("") })
+  expect RuleSet(:client, [good, blank]) fails BadRule { flaw: :blank_token, .. }
+
+  backward = Rule { ..good, at_least: "10", below: each("9", "10.0") }
+  expect RuleSet(:client, [backward]) fails BadRule { flaw: :empty_range, .. }
+  expect "{BadRule { rule: backward, flaw: :empty_range }}"
+    == "a rule for the client \"App\" allows no version"
+}
