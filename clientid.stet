@@ -7,6 +7,7 @@ pub module
 must only panic explicitly
 must terminate
 
+import ./src/ranking
 import ./src/rules
 import ./src/syntax
 import ./src/version
@@ -21,6 +22,8 @@ pub type VersionSource = rules.VersionSource
 pub type Identity = rules.Identity
 pub type BadRule = rules.BadRule
 pub type Flaw = rules.Flaw
+pub type Imitation = ranking.Imitation
+pub type CircularImitation = ranking.CircularImitation
 
 // Splits a string into products and comments. It accepts any string.
 pub fn parse(text: Str) -> UserAgent { syntax.parse(text) }

@@ -1,0 +1,123 @@
+// Says which identities win over which, and sets aside the matches that lose.
+import ./rules { Identity, Kind }
+
+// Says that `name` sends the tokens of `imitates`, which is of the same kind.
+pub data Imitation { kind: Kind, name: Text, imitates: Text }
+
+// This imitation completes a circle, in which every identity would have to lose to another.
+pub data CircularImitation { imitation: Imitation }
+
+CircularImitation is Shown {
+  fn text(self) -> Text {
+    Imitation { kind, name, imitates } = @imitation
+    "the {kind} \"{name}\" imitates itself by imitating \"{imitates}\""
+  }
+}
+
+// For each identity of one kind, all that it imitates, directly or through others.
+pub type Ranking { imitated: Map<Text, Set<Text>> }
+  claim every a: Text { not @outranks(a, a) }
+  claim every a: Text {
+    every b: Text {
+      every c: Text {
+        if @outranks(a, b) and @outranks(b, c) { @outranks(a, c) }
+      }
+    }
+  }
+
+pub spec fn Ranking.outranks(self, winner: Str, loser: Str) -> Bool {
+  has_pair(@imitated, winner, loser)
+}
+
+pub spec fn Ranking.honors(self, kind: Kind, imitations: [Imitation]) -> Bool {
+  every imitation in imitations {
+    if imitation.kind == kind { @outranks(imitation.name, imitation.imitates) }
+  }
+}
+
+pub spec fn Ranking.is_part_of(self, other: Ranking) -> Bool {
+  every a: Text {
+    every b: Text {
+      if @outranks(a, b) { other.outranks(a, b) }
+    }
+  }
+}
+
+pub fn Ranking.new(kind: Kind, imitations: [Imitation]) -> Ranking fails CircularImitation {
+  claim if succeeds { result.honors(kind, imitations) }
+
+  // It only fails if no ranking could honor the table, and it ranks no pair that it doesn't have
+  // to.
+  claim every other: Ranking {
+    if other.honors(kind, imitations) { succeeds and result.is_part_of(other) }
+  }
+
+  var ranking = Ranking { imitated: Map() }
+  for at, imitation in imitations {
+    invariant ranking.honors(kind, imitations[..at])
+    invariant every other: Ranking {
+      if other.honors(kind, imitations) { ranking.is_part_of(other) }
+    }
+
+    if imitation.kind == kind { ranking.add(imitation) }
+  }
+
+  ranking
+}
+
+spec fn Ranking.is_or_outranks(self, a: Str, b: Str) -> Bool { a == b or @outranks(a, b) }
+
+fn Ranking.add(edit self, imitation: Imitation) fails CircularImitation {
+  spec before = old self
+
+  claim fails == before.is_or_outranks(imitation.imitates, imitation.name)
+  claim if succeeds {
+    every a: Text {
+      every b: Text {
+        @outranks(a, b)
+          == (before.outranks(a, b)
+            or before.is_or_outranks(a, imitation.name)
+              and before.is_or_outranks(imitation.imitates, b))
+      }
+    }
+  }
+
+  var new_losers = Set.of([imitation.imitates])
+  if @imitated.get(imitation.imitates) is some(losers) { new_losers.add_all(losers) }
+  if new_losers.has(imitation.name) { fail CircularImitation { imitation } }
+
+  if not @imitated.has(imitation.name) { @imitated[imitation.name] = Set() }
+  pass_up(edit @imitated, imitation.name, new_losers)
+}
+
+// Gives new losers to an identity, and to each one that outranks it.
+fn pass_up(edit imitated: Map<Text, Set<Text>>, name: Str, new_losers: Set<Text>) {
+  spec before = old imitated
+
+  claim every a: Text {
+    every b: Text {
+      has_pair(imitated, a, b)
+        == (has_pair(before, a, b)
+          or before.has(a) and (a == name or has_pair(before, a, name)) and new_losers.has(b))
+    }
+  }
+
+  for winner, edit losers in imitated {
+    invariant every a: Text {
+      every b: Text {
+        has_pair(imitated, a, b)
+          == (has_pair(before, a, b)
+            or before.has(a)
+              and not _rest.has(a)
+              and (a == name or has_pair(before, a, name))
+              and new_losers.has(b))
+      }
+    }
+
+    if winner == name or losers.has(name) { losers.add_all(new_losers) }
+  }
+}
+
+spec fn has_pair(sets: Map<Text, Set<Text>>, key: Str, member: Str) -> Bool {
+  sets.get(key) is some(set) and set.has(member)
+}
