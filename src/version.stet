@@ -17,9 +17,10 @@ Version is Shown {
 }
 
 // A number is kept as its digits, so that none is too large. Zero has no digits.
-type Digits = List<u8> where it.all(byte => byte.is_digit()) and it.first() != '0'
+type WholeNumber { digits: List<u8> }
+  claim are_digits(@digits) and @digits.first() != '0'
 
-type Part = word(List<u8>) | number(Digits)
+type Part = word(List<u8>) | number(WholeNumber)
 
 pub fn Version.new(text: Str) -> Version {
   has_v_prefix = text.bytes is ['v' | 'V', '0'..='9', ..]
@@ -33,8 +34,8 @@ pub fn Version.is_before(self, other: Version) -> Bool {
     if @parts[..i] == other.parts[..i]
         and @parts[i] is :number(a)
         and other.parts[i] is :number(b)
-        and value(a) != value(b) {
-      result == (value(a) < value(b))
+        and value(a.digits) != value(b.digits) {
+      result == (value(a.digits) < value(b.digits))
     }
   }
 
@@ -42,7 +43,7 @@ pub fn Version.is_before(self, other: Version) -> Bool {
   our_part: read Part? = @parts.get(at)
   their_part: read Part? = other.parts.get(at)
   match (our_part, their_part) {
-    (some(:number(ours)), some(:number(theirs))) => is_smaller(ours, theirs)
+    (some(:number(ours)), some(:number(theirs))) => ours.is_below(theirs)
     (some(:word(ours)), some(:word(theirs))) => ours.less(theirs)
     (some(:word(_)), _) | (_, some(:number(_))) => true
     else => false
@@ -58,7 +59,7 @@ fn parts_of(bytes: [u8]) -> List<Part> {
     start = at
     if bytes[at].is_digit() {
       at = bytes.skip(at, digit_set)
-      parts.push(:number(without_leading_zeros(bytes[start..at])))
+      parts.push(:number(WholeNumber(bytes[start..at])))
     } else {
       at += bytes[at..].find_in_or_end(word_ends)
       drop_trailing_zeros(edit parts)
@@ -74,23 +75,24 @@ fn parts_of(bytes: [u8]) -> List<Part> {
 
 // This makes 4.0.0 the same as 4, and 4.0b2 the same as 4b2.
 fn drop_trailing_zeros(edit parts: List<Part>) {
-  while parts.last() is some(:number([])) { _ = parts.pop() }
+  while parts.last() is some(:number(number)) and number.digits.is_empty() { _ = parts.pop() }
 }
 
-fn without_leading_zeros(digits: [u8]) -> Digits {
+fn WholeNumber.new(digits: [u8]) -> WholeNumber {
   proved require are_digits(digits)
-  claim value(result) == value(digits)
+  claim value(result.digits) == value(digits)
 
   zeros = digits.skip(0, "0")
   proof leading_zeros_add_nothing(digits, zeros)
-  digits[zeros..].list()
+  WholeNumber { digits: digits[zeros..] }
 }
 
-fn is_smaller(a: Digits, b: Digits) -> Bool {
-  claim result == (value(a) < value(b))
+fn WholeNumber.is_below(self, other: WholeNumber) -> Bool {
+  claim result == (value(@digits) < value(other.digits))
 
-  proof digits_sort_by_value(a, b)
-  if a.size == b.size { a.less(b) } else { a.size < b.size }
+  proof digits_sort_by_value(@digits, other.digits)
+  if @digits.size != other.digits.size { return @digits.size < other.digits.size }
+  @digits.less(other.digits)
 }
 
 spec fn value(digits: [u8]) -> Int { value_of_digits(digits, 10) }
