@@ -7,6 +7,7 @@ pub module
 must only panic explicitly
 must terminate
 
+import ./src/findings
 import ./src/ranking
 import ./src/rules
 import ./src/syntax
@@ -24,6 +25,8 @@ pub type BadRule = rules.BadRule
 pub type Flaw = rules.Flaw
 pub type Imitation = ranking.Imitation
 pub type CircularImitation = ranking.CircularImitation
+pub type Finding = findings.Finding
+pub type SetAside = findings.SetAside
 
 // Splits a string into products and comments. It accepts any string.
 pub fn parse(text: Str) -> UserAgent { syntax.parse(text) }

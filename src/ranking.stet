@@ -1,4 +1,4 @@
-// Says which identities win over which, and sets aside the matches that lose.
+// Says which identities win over which.
 import ./rules { Identity, Kind }
 
 // Says that `name` sends the tokens of `imitates`, which is of the same kind.
@@ -65,6 +65,35 @@ pub fn Ranking.new(kind: Kind, imitations: [Imitation]) -> Ranking fails Circula
   ranking
 }
 
+// For each identity that loses to any of these, the ones that it loses to.
+pub fn Ranking.winners_among(self, matches: [Identity]) -> Map<Text, Set<Text>> {
+  claim every loser: Text {
+    every winner: Text {
+      has_pair(result, loser, winner) == (is_named(matches, winner) and @outranks(winner, loser))
+    }
+  }
+
+  var winners = Map<Text, Set<Text>>()
+  for at, identity in matches {
+    invariant every loser: Text {
+      every winner: Text {
+        has_pair(winners, loser, winner)
+          == (is_named(matches[..at], winner) and @outranks(winner, loser))
+      }
+    }
+
+    if @imitated.get(identity.name) is some(losers) {
+      add_to_each(edit winners, losers, identity.name)
+    }
+  }
+
+  winners
+}
+
+pub spec fn is_named(identities: [Identity], name: Str) -> Bool {
+  any identity in identities { identity.name == name }
+}
+
 spec fn Ranking.is_or_outranks(self, a: Str, b: Str) -> Bool { a == b or @outranks(a, b) }
 
 fn Ranking.add(edit self, imitation: Imitation) fails CircularImitation {
@@ -118,6 +147,25 @@ fn pass_up(edit imitated: Map<Text, Set<Text>>, name: Str, new_losers: Set<Text>
   }
 }
 
-spec fn has_pair(sets: Map<Text, Set<Text>>, key: Str, member: Str) -> Bool {
+fn add_to_each(edit sets: Map<Text, Set<Text>>, keys: Set<Text>, member: Str) {
+  claim every a: Text {
+    every b: Text {
+      has_pair(sets, a, b) == (has_pair(old sets, a, b) or keys.has(a) and b == member)
+    }
+  }
+
+  for key in keys {
+    invariant every a: Text {
+      every b: Text {
+        has_pair(sets, a, b)
+          == (has_pair(old sets, a, b) or keys.has(a) and not _rest.has(a) and b == member)
+      }
+    }
+
+    sets.get_or_insert(key, Set()).add(member)
+  }
+}
+
+pub spec fn has_pair(sets: Map<Text, Set<Text>>, key: Str, member: Str) -> Bool {
   sets.get(key) is some(set) and set.has(member)
 }
