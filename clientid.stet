@@ -11,22 +11,32 @@ import ./src/findings
 import ./src/ranking
 import ./src/rules
 import ./src/syntax
+import ./src/tables
 import ./src/version
-
-pub type Version = version.Version
-pub type UserAgent = syntax.UserAgent
-pub type Token = syntax.Token
-pub type Comment = syntax.Comment
-pub type Kind = rules.Kind
-pub type Rule = rules.Rule
-pub type VersionSource = rules.VersionSource
-pub type Identity = rules.Identity
-pub type BadRule = rules.BadRule
-pub type Flaw = rules.Flaw
-pub type Imitation = ranking.Imitation
-pub type CircularImitation = ranking.CircularImitation
-pub type Finding = findings.Finding
-pub type SetAside = findings.SetAside
 
 // Splits a string into products and comments. It accepts any string.
 pub fn parse(text: Str) -> UserAgent { syntax.parse(text) }
+
+pub type UserAgent = syntax.UserAgent
+pub type Token = syntax.Token
+pub type Comment = syntax.Comment
+pub type Version = version.Version
+
+// What the caller supplies, as in `Table(rules, imitations).identify(text)`.
+pub type Table = tables.Table
+pub type Rule = rules.Rule
+pub type Kind = rules.Kind
+pub type VersionSource = rules.VersionSource
+pub type Imitation = ranking.Imitation
+
+// The answer.
+pub type Report = tables.Report
+pub type Finding = findings.Finding
+pub type Identity = rules.Identity
+pub type SetAside = findings.SetAside
+
+// Why a table may be refused.
+pub type BadRule = rules.BadRule
+pub type Flaw = rules.Flaw
+pub type UnknownName = tables.UnknownName
+pub type CircularImitation = ranking.CircularImitation

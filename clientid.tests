@@ -1,0 +1,47 @@
+const some_rules: List<Rule> = [
+  Rule { kind: :client, name: "Chrome", token: "Chrome" },
+  Rule { kind: :client, name: "Edge", token: "Edg" },
+  Rule { kind: :engine, name: "Blink", token: "Chrome", at_least: "28" },
+  Rule { kind: :platform, name: "Windows", token: "Windows NT" },
+]
+
+const edge_imitates_chrome = Imitation { kind: :client, name: "Edge", imitates: "Chrome" }
+
+test "the answer names each kind, with its evidence and the claims set aside" {
+  report = Table(some_rules, [edge_imitates_chrome])
+    .identify("Mozilla/5.0 (Windows NT 10.0) Chrome/120.0 Edg/120.1")
+  edge = report.client.only() else panic("one client is named")
+  expect edge.name == "Edge" and edge.version == Version("120.1")
+  expect edge.evidence.map(token => (token.text, token.start)) == [("Edg/120.1", 43)]
+
+  [chrome] = report.client.set_aside else panic("one client is set aside")
+  expect chrome.identity.name == "Chrome" and chrome.imitated_by == ["Edge"]
+  expect chrome.identity.evidence.map(token => token.text) == ["Chrome/120.0"]
+
+  expect Kind.all.map(kind => report.of(kind).only()?.name else "") == ["Edge", "Blink", "Windows"]
+}
+
+test "a name means a different identity in each kind" {
+  engines = some_rules[..2].map(rule => Rule { ..rule, kind: :engine })
+  report = Table(some_rules + engines, [edge_imitates_chrome]).identify("Chrome/1 Edg/1")
+  expect report.client.best.map(identity => identity.name) == ["Edge"]
+  expect report.engine.best.map(identity => identity.name) == ["Chrome", "Edge"]
+}
+
+test "an empty table names nothing" (text: Text, kind: Kind) {
+  expect Table([], []).identify(text).of(kind) == Finding { best: [], set_aside: [] }
+}
+
+fn refusal(imitation: Imitation) -> Text {
+  _ = Table(some_rules, [edge_imitates_chrome, imitation]) catch e { return "{e}" }
+  "accepted"
+}
+
+test "a table with a bad imitation is refused, with the reason" {
+  expect refusal(Imitation { kind: :client, name: "Egde", imitates: "Chrome" })
+    == `an imitation names the client "Egde", which has no rule`
+  expect refusal(Imitation { kind: :client, name: "Edge", imitates: "Blink" })
+    == `an imitation names the client "Blink", which has no rule`
+  expect refusal(Imitation { kind: :client, name: "Chrome", imitates: "Edge" })
+    == `the client "Chrome" imitates itself by imitating "Edge"`
+}

@@ -1,0 +1,113 @@
+// The caller's table, and the answer that it gives for a string.
+import ./findings { Finding }
+import ./patterns { TokenIndex }
+import ./ranking { CircularImitation, Imitation, Ranking }
+import ./rules { BadRule, Identity, Kind, Rule, RuleSet }
+import ./syntax
+
+// Rules and imitations that have been checked and indexed. Build one, and use it for every string.
+pub type Table { clients: Section, engines: Section, platforms: Section }
+
+type Section { rule_set: RuleSet, order: Ranking }
+
+pub data Report { client: Finding, engine: Finding, platform: Finding }
+
+pub fn Report.of(self, kind: Kind) -> read Finding {
+  match kind {
+    :client => @client
+    :engine => @engine
+    :platform => @platform
+  }
+}
+
+// An imitation names an identity that has no rule. If that were allowed, a misspelled name would
+// silently leave two matches unranked.
+pub data UnknownName { kind: Kind, name: Text }
+
+UnknownName is Shown {
+  fn text(self) -> Text {
+    "an imitation names the {@kind} \"{@name}\", which has no rule"
+  }
+}
+
+// The order of the rules and of the imitations makes no difference to any answer.
+pub fn Table.new(rules: [Rule], imitations: [Imitation]) -> Table
+    fails BadRule | UnknownName | CircularImitation {
+  claim if succeeds {
+    every imitation in imitations {
+      result.ranks(imitation.kind, imitation.name, imitation.imitates)
+    }
+  }
+
+  check_names(rules, imitations)
+  Table {
+    clients: Section(:client, rules, imitations),
+    engines: Section(:engine, rules, imitations),
+    platforms: Section(:platform, rules, imitations),
+  }
+}
+
+// Names the best-supported client, engine and platform in a user-agent string.
+pub fn Table.identify(self, text: Str) -> Report {
+  claim every kind: Kind { is_ranked_by(result.of(kind), @section(kind).order) }
+  claim every kind: Kind { has_real_evidence(result.of(kind), text) }
+
+  index = TokenIndex(syntax.parse(text).tokens)
+  Report {
+    client: @clients.find(index),
+    engine: @engines.find(index),
+    platform: @platforms.find(index),
+  }
+}
+
+fn check_names(rules: [Rule], imitations: [Imitation]) {
+  known = Set.of(rules.map(rule => (rule.kind, rule.name)))
+  for imitation in imitations {
+    for name in [imitation.name, imitation.imitates] {
+      if not known.has((imitation.kind, name)) { fail UnknownName { kind: imitation.kind, name } }
+    }
+  }
+}
+
+fn Section.new(kind: Kind, rules: [Rule], imitations: [Imitation]) -> Section {
+  Section { rule_set: RuleSet(kind, rules), order: Ranking(kind, imitations) }
+}
+
+fn Section.find(self, index: TokenIndex) -> Finding {
+  claim is_ranked_by(result, @order)
+  claim every identity in matches_in(result) {
+    every token in identity.evidence {
+      any original in index.tokens { identical(token, original) }
+    }
+  }
+
+  findings.decide(@rule_set.matches(index), @order)
+}
+
+spec fn Table.section(self, kind: Kind) -> Section {
+  match kind {
+    :client => @clients
+    :engine => @engines
+    :platform => @platforms
+  }
+}
+
+pub spec fn Table.ranks(self, kind: Kind, winner: Str, loser: Str) -> Bool {
+  @section(kind).order.outranks(winner, loser)
+}
+
+pub spec fn matches_in(finding: Finding) -> [Identity] {
+  finding.best + finding.set_aside.map(entry => entry.identity)
+}
+
+spec fn is_ranked_by(finding: Finding, order: Ranking) -> Bool {
+  matches = matches_in(finding)
+  (every identity in finding.best { not findings.loses(identity, matches, order) })
+    and every entry in finding.set_aside { findings.loses(entry.identity, matches, order) }
+}
+
+spec fn has_real_evidence(finding: Finding, text: Str) -> Bool {
+  every identity in matches_in(finding) {
+    every token in identity.evidence { token.is_in(text) }
+  }
+}
