@@ -1,0 +1,81 @@
+import clientid { Kind, Table }
+
+fn summary(text: Str) -> Text {
+  report = Table(rules, imitations).identify(text)
+  expect Table(rules.reversed(), imitations.reversed()).identify(text) == report
+
+  var kinds = List<Text>()
+  for kind in Kind.all {
+    names = report.of(kind).best.map(identity => {
+      if identity.version is some(version) { "{identity.name} {version}" } else { identity.name }
+    })
+
+    kinds.push(names.join(" or "))
+  }
+
+  kinds.join(", ")
+}
+
+const webkit = "AppleWebKit/537.36 (KHTML, like Gecko)"
+const apple = "AppleWebKit/605.1.15 (KHTML, like Gecko)"
+const windows = "Mozilla/5.0 (Windows NT 10.0; Win64; x64)"
+
+test "real clients are told from those that they imitate" {
+  (text, expected) = each(
+    (
+      "{windows} {webkit} Chrome/120.0.0.0 Safari/537.36",
+      "Chrome 120.0.0.0, Blink 120.0.0.0, Windows NT 10.0",
+    ),
+    (
+      "{windows} {webkit} Chrome/120.0.0.0 Safari/537.36 Edg/120.0.2210.91",
+      "Edge 120.0.2210.91, Blink 120.0.0.0, Windows NT 10.0",
+    ),
+    (
+      "{windows} AppleWebKit/534.13 (KHTML, like Gecko) Chrome/9.0.597.98 Safari/534.13",
+      "Chrome 9.0.597.98, WebKit 534.13, Windows NT 10.0",
+    ),
+    (
+      "Mozilla/5.0 (Macintosh; Intel Mac OS X 10_15_7) {apple} Version/17.1 Safari/605.1.15",
+      "Safari 17.1, WebKit 605.1.15, macOS 10_15_7",
+    ),
+    (
+      "Mozilla/5.0 (iPhone; CPU iPhone OS 17_1 like Mac OS X) {apple} "
+        + "CriOS/120.0.6099.119 Mobile/15E148 Safari/604.1",
+      "Chrome 120.0.6099.119, WebKit 605.1.15, iOS 17_1",
+    ),
+    (
+      "Mozilla/5.0 (iPad; CPU OS 12_2 like Mac OS X) {apple} Mobile/15E148",
+      ", WebKit 605.1.15, iOS 12_2",
+    ),
+    (
+      "Mozilla/5.0 (Linux; Android 11; moto g(9) play Build/RPXS31; wv) {webkit} "
+        + "Version/4.0 Chrome/119.0 Mobile Safari/537.36 [FB_IAB/FB4A;FBAV/442.0;]",
+      "WebView 119.0, Blink 119.0, Android 11",
+    ),
+    (
+      "Mozilla/5.0 (X11; Ubuntu; Linux x86_64; rv:109.0) Gecko/20100101 Firefox/115.0",
+      "Firefox 115.0, Gecko 109.0, Linux",
+    ),
+    (
+      "Mozilla/5.0 (Windows NT 6.1; WOW64; Trident/7.0; rv:11.0) like Gecko",
+      "Internet Explorer 11.0, Trident 7.0, Windows NT 6.1",
+    ),
+    (
+      "Mozilla/4.0 (compatible; MSIE 8.0; Windows NT 5.1; Trident/4.0; .NET CLR 2.0.50727)",
+      "Internet Explorer 8.0, Trident 4.0, Windows NT 5.1",
+    ),
+    (
+      "Mozilla/5.0 AppleWebKit/537.36 (KHTML, like Gecko; compatible; Googlebot/2.1; "
+        + "+http://example.com/bot.html) Chrome/120.0 Safari/537.36",
+      "Googlebot 2.1, Blink 120.0, ",
+    ),
+    ("curl/8.5.0-DEV", "curl 8.5.0-DEV, , "),
+  )
+
+  expect summary(text) == expected
+  expect summary(text.replace(each("(", ")"), " ")) == expected
+}
+
+test "two imitators of Chrome are reported together" {
+  expect summary("Chrome/120 Safari/537 OPR/106 Edg/120") == "Edge 120 or Opera 106, Blink 120, "
+}

@@ -1,0 +1,26 @@
+// Explains each user-agent string on standard input, which has one on each line.
+import clientid { Finding, Identity, Kind, Table }
+import io
+import ./browsers
+
+fn main() {
+  known = Table(browsers.rules, browsers.imitations)
+  io.each_stdin_line(line => {
+    report = known.identify(line.utf8_lossy())
+    for kind in Kind.all { print_finding(kind, report.of(kind)) }
+    Console.print("")
+  })
+}
+
+fn print_finding(kind: Kind, finding: Finding) {
+  best = finding.best.map(describe)
+  Console.print("{kind}: {if best.is_empty() { "unknown" } else { best.join(" or ") }}")
+  for entry in finding.set_aside {
+    Console.print("  not {describe(entry.identity)}, imitated by {entry.imitated_by.join(", ")}")
+  }
+}
+
+fn describe(identity: Identity) -> Text {
+  version = if identity.version is some(found) { " {found}" } else { "" }
+  "{identity.name}{version} [{identity.evidence.map(token => token.text).join(" ")}]"
+}

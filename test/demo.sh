@@ -1,0 +1,37 @@
+#!/bin/sh
+# Runs the built demo on README.md's example, and then on hostile strings of about a megabyte.
+set -eu
+
+work=$(mktemp -d)
+trap 'rm -r "$work"' EXIT
+stet build demo/main.stet -o "$work/demo"
+
+echo 'Mozilla/5.0 (Linux; Android 13) AppleWebKit/537.36 Chrome/120.0 Safari/537.36 OPR/79.2' |
+  "$work/demo" >"$work/output"
+diff - "$work/output" <<'END'
+client: Opera 79.2 [OPR/79.2]
+  not Chrome 120.0 [Chrome/120.0], imitated by Opera
+  not Safari [Safari/537.36], imitated by Chrome, Opera
+engine: Blink 120.0 [Chrome/120.0]
+  not WebKit 537.36 [AppleWebKit/537.36], imitated by Blink
+platform: Android 13 [Android 13]
+  not Linux [Linux], imitated by Android
+
+END
+
+repeat() { yes "$1" | head -n "$2" | tr -d '\n'; }
+
+# Work that grew with the square of the string's size would overrun the time limit.
+edge_still_wins() {
+  { cat; echo ' Edg/10'; } | timeout 30 "$work/demo" >"$work/output"
+  test "$(head -n 1 "$work/output")" = 'client: Edge 10 [Edg/10]'
+}
+
+repeat '(' 1000000 | edge_still_wins
+{ repeat '(a' 300000; repeat ')' 400000; } | edge_still_wins
+repeat 'Mac OS ' 150000 | edge_still_wins
+repeat 'Chrome/99 Safari Version/1 ' 40000 | edge_still_wins
+seq -f 'name%g' 100000 | tr '\n' ' ' | edge_still_wins
+{ printf 'Chrome/1'; repeat '.0' 300000; printf '.1'; repeat ' Chrome/1' 100000; } | edge_still_wins
+{ printf 'Chrome/'; repeat 9 1000000; } | edge_still_wins
+printf '\377\000(\300' | edge_still_wins
