@@ -13,3 +13,22 @@
 5. The evidence is tokens that are really in the string.
 6. Version parts compare as whole numbers, however long they are, so 10 comes after 9.
 7. Every string can be parsed, however broken it is, and none of its words is dropped.
+
+## Other rules
+Parsing:
+- Spaces, the control characters below them, and `( ) [ ] ; , "` separate tokens. Only parentheses make a comment. A remark is a run of tokens in a comment with only spaces between them.
+- A comment with no `)` runs to the end of the string, and its tokens still match rules. A `)` with no `(` is just a separator.
+- `\(`, `\)` and `\\` are part of a word, and are kept as written.
+- A version follows a word's first `/`, or else a `:` before a digit (`rv:109`). A URL, or a word that begins with `/`, is all name.
+- A word with no version takes the next word as its version if that is digits, alone or followed by `.` or `_`, with an optional `v` and no `/` (`Android 13`, `MSIE 7.0b`, but not `Phone 420dpi`). That word is then not a token of its own.
+
+Versions:
+- Each run of digits is a number, and each run of letters is a word. Punctuation only separates, and a `v` that begins a version before a digit is ignored.
+- Zeros at the end or before a word don't count, so `4.0` equals `4`, and `4.0b2` equals `4b2`. A version with no parts, such as `*`, equals `0`.
+- A word comes before a number and before the end of a version, so `4.0b2` is before `4`, and `nightly` is before `0`. Words compare alphabetically, ignoring ASCII case.
+
+Matching:
+- A version in a rule's token is not a prefix, so `Android 4` doesn't match `Android 4.4`. A range does that.
+- A token with no version is outside every range.
+- If an identity's rules find several versions, the highest is reported. Of equal ones, it's the first in the string.
+- An identity is its kind and its exact name. Every list of identities in an answer is sorted by the bytes of their names.
