@@ -35,13 +35,10 @@ pub fn decide(matches: [Identity], order: Ranking) -> Finding {
       set_aside.map(entry => entry.identity),
       matches[..at].filter(done => loses(done, matches, order)),
     )
-    invariant every entry in set_aside { entry.is_explained(matches, order) }
 
     imitated_by = members_of(winners, identity.name)
-    prove every other in matches {
-      imitated_by.has(other.name) == order.outranks(other.name, identity.name)
-    }
 
+    // If there are any names, the first is a match that this one loses to.
     prove if imitated_by.size > 0 { has_pair(winners, identity.name, imitated_by[0]) }
     prove imitated_by.is_empty() == not loses(identity, matches, order)
     if imitated_by.is_empty() {

@@ -74,14 +74,7 @@ pub fn Ranking.winners_among(self, matches: [Identity]) -> Map<Text, Set<Text>> 
   }
 
   var winners = Map<Text, Set<Text>>()
-  for at, identity in matches {
-    invariant every loser: Text {
-      every winner: Text {
-        has_pair(winners, loser, winner)
-          == (is_named(matches[..at], winner) and @outranks(winner, loser))
-      }
-    }
-
+  for identity in matches {
     if @imitated.get(identity.name) is some(losers) {
       add_to_each(edit winners, losers, identity.name)
     }

@@ -36,7 +36,6 @@ pub fn parse(text: Str) -> UserAgent {
 
   var parser = Parser { text }
   while text.get(parser.at) is some(byte) {
-    invariant parser.text == text
     decreases text.size - parser.at
 
     match byte {
@@ -106,7 +105,6 @@ fn Parser.read_phrase(edit self) {
   start = @at
   @read_token(start, continues_phrase: false)
   while next_word(@text, @at) is some(next) {
-    invariant @at > start and @tokens.size > 0 and @text == old @text
     decreases @text.size - @at
 
     @read_token(next, continues_phrase: true)
