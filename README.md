@@ -65,7 +65,7 @@ demo/browsers.stet is a table to start from. Build the demo with `stet build dem
 It takes about 8 µs for an ordinary string. The package limits neither length nor nesting, and a hostile string can take about 250 times its size in memory, so keep your server's limit on headers.
 
 ## What's proved, and what's tested
-Proved, for every table and string:
+Proved, for every string and every table that's accepted:
 - If the table lists an imitation and the imitator is among the matches, the original is never among the best (proved.stet).
 - Each match that was found is either among the best or set aside. It's set aside exactly when another match imitates it, directly or through a chain, so unranked matches stay together, in any order of the imitations. If anything matched, something is among the best.
 - The text of each token of evidence is in the string, at the offset that it gives.
@@ -76,5 +76,5 @@ Proved, for every table and string:
 Only tested:
 - Which rules match, with what evidence and version, and that the order of the rules doesn't matter. These are compared with a plain model, and tried on real browsers' strings.
 - How comments nest, how a token splits into a name and a version, and how a version splits into parts.
-- The order of versions that differ in a word or in their length.
-- That bad rules and unknown names are refused.
+- The order of versions that differ in a word, or where one has nothing left but zeros.
+- That bad rules and unknown names are refused, and good ones accepted.

@@ -207,8 +207,10 @@ spec fn end_of_first(tokens: [Token], count: Int) -> Int {
   if 0 < count <= tokens.size { tokens[count - 1].end() } else { 0 }
 }
 
+// This lists the separators again, so that a slip in `is_separator` can't drop a word unnoticed.
 spec fn is_gap(text: Str, from: Int, to: Int) -> Bool {
-  0 <= from <= to <= text.size and every at in from..to { is_separator(text[at]) }
+  0 <= from <= to <= text.size
+    and every at in from..to { text[at] <= ' ' or `()[];,"`.bytes.has(text[at]) }
 }
 
 spec fn starts_word(text: Str, at: Size) -> Bool {

@@ -39,6 +39,15 @@ pub fn Table.new(rules: [Rule], imitations: [Imitation]) -> Table
     }
   }
 
+  // It ranks no pair that the imitations leave open.
+  claim if succeeds {
+    every kind: Kind {
+      every other: Ranking {
+        if other.honors(kind, imitations) { result.section(kind).order.is_part_of(other) }
+      }
+    }
+  }
+
   check_names(rules, imitations)
   Table {
     clients: Section(:client, rules, imitations),
@@ -102,7 +111,8 @@ pub spec fn matches_in(finding: Finding) -> [Identity] {
 
 spec fn is_ranked_by(finding: Finding, order: Ranking) -> Bool {
   matches = matches_in(finding)
-  (every identity in finding.best { not findings.loses(identity, matches, order) })
+  (finding.best.size == 0) == (matches.size == 0)
+    and (every identity in finding.best { not findings.loses(identity, matches, order) })
     and every entry in finding.set_aside { findings.loses(entry.identity, matches, order) }
 }
 
