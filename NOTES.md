@@ -19,11 +19,11 @@ Parsing:
 - Spaces, the control characters below them, and `( ) [ ] ; , "` separate tokens. Only parentheses make a comment. A remark is a run of tokens in a comment with only spaces between them.
 - A comment with no `)` runs to the end of the string, and its tokens still match rules. A `)` with no `(` is just a separator.
 - `\(`, `\)` and `\\` are part of a word, and are kept as written.
-- A version follows a word's first `/`, or else a `:` before a digit (`rv:109`). A URL, or a word that begins with `/`, is all name.
-- A word with no version takes the next word as its version if that is digits, alone or followed by `.` or `_`, with an optional `v` and no `/` (`Android 13`, `MSIE 7.0b`, but not `Phone 420dpi`). That word is then not a token of its own.
+- A version follows a word's first `/`, or else its first `:` if a digit comes next (`rv:109`). If that mark ends the word (`App/`, `rv:`), it's left out of the name, and the word has no version. A URL, or a word that begins with that mark, is all name.
+- A word with no version takes the next word as its version if that is digits, alone or followed by `.` or `_`, with an optional `v` or `V` and no `/` (`Android 13`, `MSIE 7.0b`, but not `Phone 420dpi`). That word is then not a token of its own.
 
 Versions:
-- Each run of digits is a number, and each run of letters is a word. Punctuation only separates, and a `v` that begins a version before a digit is ignored.
+- Each run of digits is a number, and each run of letters is a word. Every character outside ASCII counts as a letter, so `8.0β` is before `8`. Punctuation only separates, and a `v` or `V` that begins a version before a digit is ignored.
 - Zeros at the end or before a word don't count, so `4.0` equals `4`, and `4.0b2` equals `4b2`. A version with no parts, such as `*`, equals `0`.
 - A word comes before a number and before the end of a version, so `4.0b2` is before `4`, and `nightly` is before `0`. Words compare alphabetically, ignoring ASCII case.
 

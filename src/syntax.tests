@@ -69,6 +69,8 @@ test "versions are written in odd ways" {
     ("Opera Mini/5.1/28.2725", "Opera Mini=5.1/28.2725"),
     ("(rv:109.0; rv: 11; mailto:a@example.com)", "rv=109.0 rv=11 mailto:a@example.com"),
     ("(Mac OS X 10_15_7; MSIE 7.0b; Bot v2.1)", "Mac OS X=10_15_7 MSIE=7.0b Bot=v2.1"),
+    ("(Bot V2.1; Bot V; Bot vista; Bot vv2; Bot v.2)", "Bot=V2.1 Bot V Bot vista Bot vv2 Bot v.2"),
+    ("(Build: new; a:b:1; :1; rv:1/2)", "Build new a:b:1 :1 rv:1=2"),
     ("(Android; 13; Phone 420dpi)", "Android 13 Phone 420dpi"),
     ("(PlayStation 5/2.26) App/1 2", "PlayStation 5=2.26 App=1 2"),
     ("(+http://example.com:80/bot) /1.0", "+http://example.com:80/bot /1.0"),

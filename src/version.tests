@@ -20,6 +20,12 @@ test "one version can be spelled in many ways" {
   expect Version(each("", "*", "0.0")) == Version("0")
 }
 
+test "a leading v is only ignored before a digit" {
+  expect Version(each("v2.1", "V2.1")) == Version("2.1")
+  expect Version("vista") != Version("ista") and Version("ista").is_before(Version("vista"))
+  expect Version(each("v", "v.2", "vv2", ".v2")).is_before(Version("0"))
+}
+
 test "a version prints as it was written" (text: Text) { expect "{Version(text)}" == text }
 
 test "dotted numbers compare as the numbers do" (a: [u64; 3], b: [u64; 3]) {
@@ -45,4 +51,82 @@ test "all short versions fall into one order" {
       expect earlier.is_before(later) == (earlier != later)
     }
   }
+}
+
+test "all short versions are in the order of a plain model" {
+  pieces = ["", "0", "1", "9", ".", "b", "v", "V"]
+  var texts = Set<Text>()
+  for a in pieces {
+    for b in pieces {
+      for c in pieces {
+        for d in pieces { texts.add("{a}{b}{c}{d}") }
+      }
+    }
+  }
+
+  in_order = texts.keys().sorted_by(text => model_key(text))
+  for at in 1..in_order.size { expect_model_order(in_order[at - 1], in_order[at]) }
+}
+
+test "every character is a digit, a letter or punctuation, as in the model" {
+  for code in 0..256 {
+    c = Char(u8(code))
+    for text in ["{c}", "{c}2", "v{c}", "1{c}2", "b{c}b"] {
+      for other in ["", "2", "1.2", "v", "b.b", text.upper_ascii()] {
+        expect_model_order(text, other)
+      }
+    }
+  }
+}
+
+test "any two versions compare as in the model" (shared_start: Text, a: Text, b: Text) {
+  expect_model_order(shared_start + a, shared_start + b)
+}
+
+fn expect_model_order(a: Str, b: Str) {
+  expect Version(a).is_before(Version(b)) == (model_key(a) < model_key(b))
+  expect Version(b).is_before(Version(a)) == (model_key(b) < model_key(a))
+  expect (Version(a) == Version(b)) == (model_key(a) == model_key(b))
+}
+
+// NOTES.md's rules, as a list that sorts as the version should. A word has rank 0, the end has rank
+// 1, and a number's rank grows with its length.
+fn model_key(text: Str) -> List<(Int, Text)> {
+  var runs = List<Text>(), previous = ' '
+  for c in text.lower_ascii().chars {
+    if class_of(c) != :punctuation {
+      if class_of(c) != class_of(previous) { runs.push("") }
+      runs[runs.size - 1].push_char(c)
+    }
+
+    previous = c
+  }
+
+  if "0123456789".bytes.any(digit => text.lower_ascii().starts_with("v{Char(digit)}")) {
+    runs.remove(0)
+  }
+
+  var key: List<(Int, Text)> = [(1, "")], is_zero_ignored = true
+  for run in runs.reversed() {
+    if not run[0].is_digit() {
+      key.push((0, run))
+      is_zero_ignored = true
+      continue
+    }
+
+    var digits = run[..]
+    while digits.starts_with("0") { digits = digits[1..] }
+    if digits.is_empty() and is_zero_ignored { continue }
+    key.push((2 + digits.size, digits))
+    is_zero_ignored = false
+  }
+
+  key.reversed()
+}
+
+type Class = digit | letter | punctuation
+
+fn class_of(c: Char) -> Class {
+  if c is '0'..='9' { return :digit }
+  if c is 'a'..='z' or Int(c) > 127 { :letter } else { :punctuation }
 }
