@@ -29,6 +29,7 @@ Versions:
 
 Matching:
 - A version in a rule's token is not a prefix, so `Android 4` doesn't match `Android 4.4`. A range does that.
+- If a rule's token has several words, its range and its own version are about the last.
 - A token with no version is outside every range.
 - If an identity's rules find several versions, the highest is reported. Of equal ones, it's the first in the string.
 - An identity is its kind and its exact name. Every list of identities in an answer is sorted by the bytes of their names.

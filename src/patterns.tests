@@ -22,6 +22,11 @@ test "a version in a pattern has to equal the token's" {
     .is_empty()
 }
 
+test "a version counts on every word of a pattern" {
+  expect find("Version/4 Mobile", "Version/4.0 Mobile/15") == [(0, 1)]
+  expect find("Version/4 Mobile", each("Version/5 Mobile", "Version Mobile/4")).is_empty()
+}
+
 test "a pattern needs a token" { expect Pattern.parse(each("", " ", "(;)")) is none }
 
 test "any string with a token matches itself" (text: Text) {

@@ -19,6 +19,12 @@ test "matches are sorted by name, and are all of one kind" {
   expect matched(rules, "curl/8").is_empty()
 }
 
+test "names that differ only in case are different identities, in the order of their bytes" {
+  var rules = [client("edge", "App"), client("Opera", "App"), client("Edge", "App")]
+  rules.swap(0, each(0..3))
+  expect matched(rules, "App") == ["Edge ?: App", "Opera ?: App", "edge ?: App"]
+}
+
 test "a rule needs all of its tokens, in any order" {
   rules = [Rule { ..client("WebView", "Chrome"), also: ["Android", "wv"] }]
   expect matched(rules, "(wv; Android 13) Chrome/9") == ["WebView 9: wv, Android 13, Chrome/9"]
@@ -30,6 +36,12 @@ test "a range includes its low end and not its high end" {
   for text in ["App/9", "App/10", "App/10.99"] { expect matched(rules, text).size == 1 }
   for text in ["App/8.9", "App/11.0", "App/100", "App"] { expect matched(rules, text).is_empty() }
   expect matched(rules, "App/12 App/10") == ["App 10: App/10"]
+}
+
+test "a token of several words has the version of its last" {
+  rules = [Rule { ..client("App", "Windows NT"), at_least: "10" }]
+  expect matched(rules, "(Windows NT 10.0)") == ["App 10.0: Windows, NT 10.0"]
+  expect matched(rules, each("(Windows NT 6.1)", "Windows/10 NT", "Windows/10 NT 6.1")).is_empty()
 }
 
 test "the version can come from another token, or from nowhere" {

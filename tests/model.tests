@@ -3,9 +3,16 @@ import clientid { CircularImitation, Identity, Imitation, Kind, Rule, Table }
 import random
 
 // With so few names and numbers, rules and strings often overlap.
-type Name = a | b | c | d
 type Word = x | y | z
 type Number = Int where 8 <= it <= 11
+
+// These are in the order of their bytes, which isn't that of their letters.
+table Name | text: Str {
+  a        | "Edge"
+  b        | "Opera"
+  c        | "curl"
+  d        | "edge"
+}
 
 table Gap   | text: Str {
   space     | " "
@@ -14,44 +21,55 @@ table Gap   | text: Str {
   close     | ") "
 }
 
-data ModelToken { gap: Gap, word: Word, version: Number? }
-type ModelSource = own | from(Word) | unknown
+// The same token is "x/9" or, in the other spelling, "X 09.0".
+data ModelToken { gap: Gap, word: Word, version: Number?, is_respelled: Bool }
+
+type RuleIndex = Int where 0 <= it < 8
+type Phrase = List<ModelToken> where 1 <= it.size <= 3
+type Phrases = List<Phrase> where it.size <= 3
+type ModelSource = own | from(Phrase) | unknown
 
 data ModelRule {
   name: Name,
-  word: Word,
-  also: Word?,
+  token: Phrase,
+  also: Phrases,
   at_least: Number?,
   below: Number?,
   source: ModelSource,
 }
 
+// A random string seldom has a long phrase, so it also gets copies of the rules' phrases. Each of
+// their words keeps its version, or has it replaced by the one here.
+data Echo { rule: RuleIndex, versions: [Number?; 3] }
 data Link { name: Name, imitates: Name }
 
 // The evidence is a list of offsets in the string.
-data Match { name: Text, version: Int?, evidence: List<Int>, imitated_by: List<Text> }
+data Match { name: Text, version: Text?, evidence: List<Int>, imitated_by: List<Text> }
 
 test "the answer is the model's, in any order of the table" (
   kind: Kind,
   model_rules: [ModelRule; 8],
   links: [Link?; 4],
-  tokens: List<ModelToken>,
+  random_tokens: List<ModelToken>,
+  echoes: [Echo?; 4],
   seed: u32,
 ) {
   // A rule with an empty range is refused, so only the model gets those. They match nothing.
   var rules = model_rules
     .filter(rule => (rule.at_least else 0) < (rule.below else 99))
     .map(rule => rule.real(kind))
-  for name in Name.all { rules.push(Rule { kind, name: name.name, token: "absent" }) }
+  for name in Name.all { rules.push(Rule { kind, name: name.text, token: "absent" }) }
 
   listed = links.filter_map(link => link)
   var imitations =
-    listed.map(link => Imitation { kind, name: link.name.name, imitates: link.imitates.name })
+    listed.map(link => Imitation { kind, name: link.name.text, imitates: link.imitates.text })
   if Name.all.any(name => leads_to(listed, name, name)) {
     expect Table(rules, imitations) fails CircularImitation { .. }
     return
   }
 
+  tokens =
+    random_tokens + echoes.filter_map(echo => echo).flat_map(echo => echo.tokens(model_rules))
   text = spell(tokens)
   report = Table(rules, imitations).identify(text)
   expected = model_matches(model_rules, listed, tokens)
@@ -67,24 +85,59 @@ test "the answer is the model's, in any order of the table" (
   expect Table(rules, imitations).identify(text) == report
 }
 
+test "a rule of two words matches as in the model, wherever the versions are" {
+  versions: List<Number?> = [none, 9, 10]
+  var phrases = List<Phrase>()
+  for first in versions {
+    for second in versions {
+      for gap in [Gap.space, :semicolon] {
+        phrases.push([
+          ModelToken { gap: :space, word: :x, version: first, is_respelled: false },
+          ModelToken { gap, word: :y, version: second, is_respelled: true },
+        ])
+      }
+    }
+  }
+
+  ranges: List<(Number?, Number?)> = [(none, none), (10, none), (none, 10), (9, 10)]
+  for token in phrases {
+    for (at_least, below) in ranges {
+      for source in [ModelSource.own, :from(phrases[0])] {
+        rule = ModelRule { name: :a, token, also: [], at_least, below, source }
+        known = Table([rule.real(:client)], [])
+        for tokens in phrases {
+          expect known.identify(spell(tokens)).client.best.map(identity => as_match(identity, []))
+            == model_matches([rule], [], tokens)
+        }
+      }
+    }
+  }
+}
+
 fn model_matches(rules: [ModelRule], links: [Link], tokens: [ModelToken]) -> List<Match> {
   matching = rules.filter(rule => rule.matches(tokens))
   names = Name.all.filter(name => matching.any(rule => rule.name == name))
   names.map(name => {
     own_rules = matching.filter(rule => rule.name == name)
-    var evidence = List<Int>(), versions = List<Int>()
+    used = own_rules.flat_map(rule => rule.evidence(tokens))
+    sources = own_rules.flat_map(rule => rule.sources(tokens))
+
+    var evidence = List<Int>(), highest = 0, version: Text? = none
     for at, token in tokens {
-      if own_rules.any(rule => rule.relies_on(token)) {
+      if used.any(span => span.first <= at <= span.last) {
         evidence.push(spell(tokens[..at]).size + token.gap.text.size)
       }
 
-      if token.version is some(number) and own_rules.any(rule => rule.reads_version(token)) {
-        versions.push(number)
+      if token.version is some(number)
+          and number > highest
+          and sources.any(span => span.last == at) {
+        highest = number
+        version = token.spell_version()
       }
     }
 
-    imitated_by = names.filter(other => leads_to(links, other, name)).map(other => "{other}")
-    Match { name: name.name, version: versions.max(), evidence, imitated_by }
+    imitated_by = names.filter(other => leads_to(links, other, name)).map(other => "{other.text}")
+    Match { name: name.text, version, evidence, imitated_by }
   })
 }
 
@@ -99,55 +152,89 @@ fn leads_to(links: [Link], from: Name, to: Name) -> Bool {
   reached.has(to)
 }
 
-fn ModelRule.matches(self, tokens: [ModelToken]) -> Bool {
-  tokens.any(token => @accepts(token))
-    and (@also is none or tokens.any(token => token.word == @also))
-}
+data Span { first: Int, last: Int }
 
-fn ModelRule.accepts(self, token: ModelToken) -> Bool {
-  if @at_least is some(low) and not (token.version is some(number) and number >= low) {
-    return false
+fn find(phrase: [ModelToken], tokens: [ModelToken]) -> List<Span> {
+  var spans = List<Span>()
+  for first in 0..tokens.size - phrase.size + 1 {
+    var fits = true
+    for at, wanted in phrase {
+      found = tokens[first + at]
+      if found.word != wanted.word { fits = false }
+      if wanted.version is some(number) and found.version != number { fits = false }
+      if at > 0 and (found.gap == :space) != (wanted.gap == :space) { fits = false }
+    }
+
+    if fits { spans.push(Span { first, last: first + phrase.size - 1 }) }
   }
 
-  if @below is some(high) and not (token.version is some(number) and number < high) { return false }
-  token.word == @word
+  spans
 }
 
-fn ModelRule.relies_on(self, token: ModelToken) -> Bool {
-  @accepts(token) or token.word == @also or @reads_version(token)
+fn ModelRule.matches(self, tokens: [ModelToken]) -> Bool {
+  @hits(tokens).size > 0 and @also.all(phrase => find(phrase, tokens).size > 0)
 }
 
-fn ModelRule.reads_version(self, token: ModelToken) -> Bool {
+fn ModelRule.hits(self, tokens: [ModelToken]) -> List<Span> {
+  find(@token, tokens).filter(span => match tokens[span.last].version {
+    some(number) => (@at_least else 0) <= number < (@below else 99)
+    none => @at_least is none and @below is none
+  })
+}
+
+fn ModelRule.evidence(self, tokens: [ModelToken]) -> List<Span> {
+  @hits(tokens) + @also.flat_map(phrase => find(phrase, tokens)) + @sources(tokens)
+}
+
+fn ModelRule.sources(self, tokens: [ModelToken]) -> List<Span> {
   match @source {
-    :own => @accepts(token)
-    :from(word) => token.word == word
-    :unknown => false
+    :own => @hits(tokens)
+    :from(phrase) => find(phrase, tokens)
+    :unknown => []
   }
 }
 
 // The rest converts between the model's values and the package's.
 
+fn Echo.tokens(self, rules: [ModelRule]) -> List<ModelToken> {
+  rule = rules[@rule]
+  var tokens = rule.also.flat_map(phrase => copy phrase[..])
+  if rule.source is :from(phrase) { tokens.extend(phrase) }
+  for at, token in rule.token {
+    tokens.push(ModelToken { ..token, version: @versions[at] else token.version })
+  }
+
+  tokens
+}
+
 fn spell(tokens: [ModelToken]) -> Text {
   var text = ""
   for token in tokens {
-    text.add("{token.gap.text}{token.word}")
-    if token.version is some(number) { text.add("/{number}") }
+    text.add(token.gap.text)
+    text.add(if token.is_respelled { token.word.name.upper_ascii() } else { token.word.name })
+    if token.spell_version() is some(version) {
+      text.add(if token.is_respelled { " {version}" } else { "/{version}" })
+    }
   }
 
   text
 }
 
+fn ModelToken.spell_version(self) -> Text? {
+  @version.map(number => if @is_respelled { "0{number}.0" } else { "{number}" })
+}
+
 fn ModelRule.real(self, kind: Kind) -> Rule {
   Rule {
     kind,
-    name: @name.name,
-    token: @word.name,
-    also: if @also is some(word) { [word.name] } else { [] },
+    name: @name.text,
+    token: spell(@token),
+    also: @also.map(phrase => spell(phrase)),
     at_least: @at_least.map(number => "{number}"),
     below: @below.map(number => "{number}"),
     version: match @source {
       :own => :own
-      :from(word) => :from(word.name)
+      :from(phrase) => :from(spell(phrase))
       :unknown => :unknown
     },
   }
@@ -156,7 +243,7 @@ fn ModelRule.real(self, kind: Kind) -> Rule {
 fn as_match(identity: Identity, imitated_by: [Text]) -> Match {
   Match {
     name: identity.name,
-    version: identity.version.map(version => "{version}".to_int() else panic("it's a number")),
+    version: identity.version.map(version => "{version}"),
     evidence: identity.evidence.map(token => Int(token.start)),
     imitated_by,
   }
