@@ -1,4 +1,5 @@
 // Finds the tokens that a rule asks for.
+import ./meaning { occurs_at, tokens_of }
 import ./syntax { Token }
 import ./version { Version }
 
@@ -7,12 +8,19 @@ pub type TokenIndex {
   pub readonly tokens: List<Token>,
   pub readonly positions: Map<Text, List<Size>>,  // The key is a token's name in lower case.
 }
+  claim every at, token in @tokens { is_filed(@positions, token.name.lower_ascii(), at) }
+
+spec fn is_filed(positions: Map<Text, List<Size>>, name: Str, at: Int) -> Bool {
+  positions.get(name) is some(list) and any position in list { position == at }
+}
 
 pub fn TokenIndex.new(take tokens: List<Token>) -> TokenIndex {
   claim identical(result.tokens, old tokens)
 
   var positions = Map<Text, List<Size>>()
   for at, token in tokens {
+    invariant every done in 0..at { is_filed(positions, tokens[done].name.lower_ascii(), done) }
+
     positions.get_or_insert(token.name.lower_ascii(), []).push(at)
   }
 
@@ -20,20 +28,29 @@ pub fn TokenIndex.new(take tokens: List<Token>) -> TokenIndex {
 }
 
 // One or more tokens in a row, such as "Chrome" or "Windows NT 6.1".
-pub type Pattern { words: List<Word> } where words.size > 0
+pub type Pattern { words: List<Word>, pub readonly source: ProofOnly<Text> } where words.size > 0
+  claim @words.size == tokens_of(@source).size
+  claim every at, token in tokens_of(@source) {
+    @words[at].name.bytes == token.name.bytes.lower_ascii()
+      and identical(@words[at].version, token.version)
+      and @words[at].continues_phrase == token.continues_phrase
+  }
 
 type Word { name: Text, version: Version?, continues_phrase: Bool }
 
 // A pattern is read just as a user-agent string is, so it can be copied out of one. Returns none if
 // the text has no tokens.
 pub fn Pattern.parse(text: Str) -> Pattern? {
+  claim (result is none) == (tokens_of(text).size == 0)
+  claim if result is some(pattern) { pattern.source == text }
+
   words = syntax.parse(text).tokens.map(token => Word {
     name: token.name.lower_ascii(),
     version: token.version,
     continues_phrase: token.continues_phrase,
   })
 
-  if words.is_empty() { none } else { Pattern { words } }
+  if words.is_empty() { none } else { Pattern { words, source: proof_only(text) } }
 }
 
 // The name that it begins with, in lower case.
@@ -44,10 +61,26 @@ pub data Occurrence { first: Size, last: Size }
 
 pub fn Pattern.find_all(self, index: TokenIndex) -> List<Occurrence> {
   claim every found in result { found.first <= found.last < index.tokens.size }
+  claim every found in result {
+    occurs_at(@source, index.tokens, found.first)
+      and found.last == found.first + tokens_of(@source).size - 1
+  }
+
+  claim every first in 0..index.tokens.size {
+    if occurs_at(@source, index.tokens, first) {
+      any found in result { found.first == first }
+    }
+  }
 
   starts = index.positions.get(@first_name()) else return []
   var found = List<Occurrence>()
-  for first in starts {
+  for at, first in starts {
+    invariant every done in starts[..at] {
+      if occurs_at(@source, index.tokens, done) {
+        any hit in found { hit.first == done }
+      }
+    }
+
     end = first + @words.size
     if index.tokens.slice(first, end) is some(run) and @matches(run) {
       found.push(Occurrence { first, last: end - 1 })
@@ -59,6 +92,7 @@ pub fn Pattern.find_all(self, index: TokenIndex) -> List<Occurrence> {
 
 fn Pattern.matches(self, run: [Token]) -> Bool {
   require run.size == @words.size
+  claim result == occurs_at(@source, run, 0)
 
   for at, word in @words {
     token = run[at]
