@@ -1,7 +1,8 @@
 // The rules that say which tokens indicate which identity, and the search for those that match.
+import ./meaning { is_highest }
 import ./patterns { Occurrence, Pattern, TokenIndex }
 import ./syntax { Token }
-import ./version { Version }
+import ./version { Version, order_is_total }
 
 pub type Kind = client | engine | platform
 
@@ -185,10 +186,24 @@ fn tokens_at(positions: Set<Size>, tokens: [Token]) -> List<Token> {
 
 // Of equal versions, such as "11" and "11.0", it returns the first.
 fn highest_version(tokens: [Token]) -> Version? {
+  claim is_highest(result, tokens)
+
   var highest: Version? = none
-  for token in tokens {
+  for at, token in tokens {
+    invariant is_highest(highest, tokens[..at])
+
     version = token.version else continue
     if highest is some(other) and other.is_at_least(version) { continue }
+    proof order_is_total(version, version, version)
+    prove every earlier in tokens[..at] {
+      if earlier.version is some(low) { low.is_before(version) and not version.is_before(low) }
+    } by {
+      if earlier.version is some(low) and highest is some(other) {
+        order_is_total(other, low, version)
+        order_is_total(low, version, version)
+      }
+    }
+
     highest = version
   }
 

@@ -52,6 +52,14 @@ pub fn Version.is_before(self, other: Version) -> Bool {
 
 pub fn Version.is_at_least(self, other: Version) -> Bool { not @is_before(other) }
 
+// Versions fall into one order, so a range or a highest version always means something.
+pub proof fn order_is_total(a: Version, b: Version, c: Version) {
+  claim (a == b) == (not a.is_before(b) and not b.is_before(a))
+  claim not (a.is_before(b) and b.is_before(a))
+  claim if a.is_before(c) { a.is_before(b) or b.is_before(c) }
+  claim a.is_at_least(b) == (a == b or b.is_before(a))
+}
+
 // Each run of digits is a number, each run of letters is a word, and punctuation only separates.
 fn parts_of(bytes: [u8]) -> List<Part> {
   var parts = List<Part>(), at = bytes.skip(0, punctuation)
