@@ -1,5 +1,8 @@
 // The rules that say which tokens indicate which identity, and the search for those that match.
-import ./meaning { is_highest }
+import ./meaning {
+  covers, is_highest, is_hit, is_in_range, occurs, occurs_at, reads_version, relies_on,
+  rule_matches, tokens_of, version_of,
+}
 import ./patterns { Occurrence, Pattern, TokenIndex }
 import ./syntax { Token }
 import ./version { Version, order_is_total }
@@ -92,11 +95,26 @@ type Matcher {
   at_least: Version?,
   below: Version?,
   version: ParsedSource,
+  rule: ProofOnly<Rule>,
 }
+  claim @name == @rule.name and @token.source == @rule.token
+  claim @also.size == @rule.also.size
+    and every at, pattern in @also { pattern.source == @rule.also[at] }
+  claim identical(@at_least, version_of(@rule.at_least))
+  claim identical(@below, version_of(@rule.below))
+  claim (@at_least is none) == (@rule.at_least is none)
+    and (@below is none) == (@rule.below is none)
+  claim match @version {
+    :own => @rule.version is :own
+    :from(pattern) => @rule.version is :from(text) and text == pattern.source
+    :unknown => @rule.version is :unknown
+  }
 
 type ParsedSource = own | from(Pattern) | unknown
 
 fn Matcher.new(rule: Rule) -> Matcher fails Flaw {
+  claim if succeeds { identical(result.rule, rule) }
+
   if rule.name.is_blank() { fail :blank_name }
 
   at_least = rule.at_least.map(text => Version(text))
@@ -114,6 +132,7 @@ fn Matcher.new(rule: Rule) -> Matcher fails Flaw {
       :from(text) => :from(parse_pattern(text))
       :unknown => :unknown
     },
+    rule: proof_only(rule),
   }
 }
 
@@ -121,14 +140,48 @@ fn parse_pattern(text: Str) -> Pattern { Pattern.parse(text) else fail Flaw.blan
 
 // Returns none if the rule doesn't match.
 fn Matcher.support_in(self, index: TokenIndex) -> Support? {
+  spec tokens = index.tokens
+
+  claim (result is not none) == rule_matches(@rule, tokens)
+  claim if result is some(support) {
+    every at: Size { support.evidence.has(at) == relies_on(@rule, tokens, at) }
+  }
+
+  claim if result is some(support) {
+    every at: Size { support.versions.has(at) == reads_version(@rule, tokens, at) }
+  }
+
   hits = @token.find_all(index).filter(hit => @allows(index.tokens[hit.last]))
+  prove every hit in hits {
+    is_hit(@rule, tokens, hit.first) and hit.last == meaning.last_of(@rule.token, hit.first)
+  }
+
+  prove every first in 0..tokens.size {
+    if is_hit(@rule, tokens, first) {
+      any hit in hits { hit.first == first }
+    }
+  }
+
   if hits.is_empty() { return none }
 
   var support = Support {}
   support.add_evidence(hits)
-  for pattern in @also {
+  for done, pattern in @also {
+    invariant support.versions.is_empty()
+    invariant every text in @rule.also[..done] { occurs(text, tokens) }
+    invariant every at: Size {
+      support.evidence.has(at)
+        == (is_inside(hits, at) or any text in @rule.also[..done] { covers(text, tokens, at) })
+    }
+
     others = pattern.find_all(index)
+    prove every at: Size {
+      is_inside(others, at) == covers(@rule.also[done], tokens, at)
+    }
+
     if others.is_empty() { return none }
+    prove occurs_at(@rule.also[done], tokens, others[0].first)
+    prove occurs(@rule.also[done], tokens)
     support.add_evidence(others)
   }
 
@@ -136,6 +189,7 @@ fn Matcher.support_in(self, index: TokenIndex) -> Support? {
     :own => support.add_versions(hits)
     :from(pattern) => {
       sources = pattern.find_all(index)
+      prove every at: Size { is_inside(sources, at) == covers(pattern.source, tokens, at) }
       support.add_evidence(sources)
       support.add_versions(sources)
     }
@@ -147,6 +201,8 @@ fn Matcher.support_in(self, index: TokenIndex) -> Support? {
 
 // A token with no version is outside every range.
 fn Matcher.allows(self, token: Token) -> Bool {
+  claim result == is_in_range(@rule, token.version)
+
   version = token.version else return @at_least is none and @below is none
   if @at_least is some(low) and version.is_before(low) { return false }
   if @below is some(high) and version.is_at_least(high) { return false }
@@ -157,12 +213,28 @@ fn Matcher.allows(self, token: Token) -> Bool {
 type Support { evidence: Set<Size> = Set(), versions: Set<Size> = Set() }
 
 fn Support.add_evidence(edit self, occurrences: [Occurrence]) {
+  claim every at: Size {
+    @evidence.has(at) == ((old @evidence).has(at) or is_inside(occurrences, at))
+  }
+
+  claim identical(@versions, old @versions)
+
   for found in occurrences {
     for at in found.first..=found.last { @evidence.add(at) }
   }
 }
 
+spec fn is_inside(occurrences: [Occurrence], at: Int) -> Bool {
+  any found in occurrences { found.first <= at <= found.last }
+}
+
 fn Support.add_versions(edit self, occurrences: [Occurrence]) {
+  claim every at: Size {
+    @versions.has(at) == ((old @versions).has(at) or any found in occurrences { found.last == at })
+  }
+
+  claim identical(@evidence, old @evidence)
+
   for found in occurrences { @versions.add(found.last) }
 }
 
