@@ -1,6 +1,6 @@
 // What the caller's rules mean, for the claims to refer to. None of this runs, and none of it uses
 // the code that matches rules, so that one slip can't change both.
-import ./rules { Rule }
+import ./rules { Identity, Kind, Rule }
 import ./syntax { Token }
 import ./version { Version }
 
@@ -26,6 +26,8 @@ pub spec fn occurs_at(pattern: Str, tokens: [Token], first: Int) -> Bool {
 }
 
 pub spec fn rule_matches(rule: Rule, tokens: [Token]) -> Bool {
+  opaque
+
   (any first in 0..tokens.size { is_hit(rule, tokens, first) })
     and every pattern in rule.also { occurs(pattern, tokens) }
 }
@@ -55,6 +57,8 @@ pub spec fn version_of(bound: Text?) -> Version? {
 
 // Whether a rule that matches has the token at this position as evidence.
 pub spec fn relies_on(rule: Rule, tokens: [Token], at: Int) -> Bool {
+  opaque
+
   (any first in 0..tokens.size {
     is_hit(rule, tokens, first) and first <= at <= last_of(rule.token, first)
   })
@@ -70,6 +74,8 @@ pub spec fn covers(pattern: Str, tokens: [Token], at: Int) -> Bool {
 
 // Whether a rule that matches reads its identity's version at this position.
 pub spec fn reads_version(rule: Rule, tokens: [Token], at: Int) -> Bool {
+  opaque
+
   match rule.version {
     :own => is_hit(rule, tokens, at - tokens_of(rule.token).size + 1)
     :from(pattern) => occurs_at(pattern, tokens, at - tokens_of(pattern).size + 1)
@@ -77,8 +83,62 @@ pub spec fn reads_version(rule: Rule, tokens: [Token], at: Int) -> Bool {
   }
 }
 
+// What an identity uses a token for.
+pub type Role = evidence | version
+
+pub spec fn uses_token(rule: Rule, tokens: [Token], role: Role, at: Int) -> Bool {
+  match role {
+    :evidence => relies_on(rule, tokens, at)
+    :version => reads_version(rule, tokens, at)
+  }
+}
+
+// A string's tokens, and the rules and the kind that it's asked about.
+pub spec data Question { rules: [Rule], kind: Kind, tokens: [Token] }
+
+// Whether this is a rule for that identity, and it matches.
+pub spec fn Question.indicates(self, rule: Rule, name: Str) -> Bool {
+  rule.kind == @kind and rule.name == name and rule_matches(rule, @tokens)
+}
+
+pub spec fn Question.matches(self, name: Str) -> Bool {
+  any rule in @rules { @indicates(rule, name) }
+}
+
+pub spec fn Question.supports(self, name: Str, role: Role, at: Int) -> Bool {
+  any rule in @rules {
+    @indicates(rule, name) and uses_token(rule, @tokens, role, at)
+  }
+}
+
+// The tokens before `end` that an identity's matching rules use, in the string's order.
+pub spec fn Question.used_by(self, name: Str, role: Role, end: Int) -> [Token] {
+  claim every token in result {
+    any original in @tokens { identical(token, original) }
+  }
+
+  if not 0 < end <= @tokens.size { return [] }
+  earlier = @used_by(name, role, end - 1)
+  if @supports(name, role, end - 1) { earlier + [@tokens[end - 1]] } else { earlier }
+}
+
+// Whether this identity matches, and has just the evidence and the version that it should.
+pub spec fn Question.yields(self, identity: Identity) -> Bool {
+  @matches(identity.name)
+    and identical(identity.evidence, @used_by(identity.name, :evidence, @tokens.size))
+    and is_highest(identity.version, @used_by(identity.name, :version, @tokens.size))
+}
+
+pub spec fn is_sorted_by_name(identities: [Identity]) -> Bool {
+  every j in 0..identities.size {
+    every i in 0..j { identities[i].name < identities[j].name }
+  }
+}
+
 // Whether this is the highest of the tokens' versions, as the first token that has it spells it.
 pub spec fn is_highest(highest: Version?, tokens: [Token]) -> Bool {
+  opaque
+
   high = highest else return every token in tokens { token.version is none }
   (every token in tokens {
     if token.version is some(other) { not high.is_before(other) }

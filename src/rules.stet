@@ -1,9 +1,12 @@
 // The rules that say which tokens indicate which identity, and the search for those that match.
+part proofs/rules
+
 import ./meaning {
-  covers, is_highest, is_hit, is_in_range, occurs, occurs_at, reads_version, relies_on,
-  rule_matches, tokens_of, version_of,
+  Question, Role, is_sorted_by_name, uses_token, covers, is_highest, is_hit, is_in_range, occurs,
+  occurs_at, reads_version, relies_on, rule_matches, tokens_of, version_of,
 }
 import ./patterns { Occurrence, Pattern, TokenIndex }
+import ./ranking { is_named }
 import ./syntax { Token }
 import ./version { Version, order_is_total }
 
@@ -50,41 +53,123 @@ BadRule is Shown {
 
 // The rules of one kind. They're filed under their token's first name, so that a string only tries
 // those that it could match.
-pub type RuleSet { matchers: Map<Text, List<Matcher>> }
+pub type RuleSet {
+  matchers: Map<Text, List<Matcher>>,
+  pub readonly kind: ProofOnly<Kind>,
+  pub readonly rules: ProofOnly<List<Rule>>,
+}
+  claim holds_only(@matchers, @kind, @rules)
+  claim every rule in @rules {
+    if rule.kind == @kind { holds(@matchers, rule) }
+  }
+
+pub spec fn RuleSet.question(self, tokens: [Token]) -> Question {
+  Question { rules: @rules, kind: @kind, tokens }
+}
 
 pub fn RuleSet.new(kind: Kind, rules: [Rule]) -> RuleSet fails BadRule {
+  claim if succeeds { result.kind == kind and identical(result.rules, rules) }
+
   var matchers = Map<Text, List<Matcher>>()
-  for rule in rules {
+  for at, rule in rules {
+    invariant holds_only(matchers, kind, rules)
+    invariant every done in rules[..at] {
+      if done.kind == kind { holds(matchers, done) }
+    }
+
     if rule.kind != kind { continue }
     matcher = Matcher(rule) catch flaw { fail BadRule { rule, flaw } }
     matchers.get_or_insert(matcher.token.first_name(), []).push(matcher)
   }
 
-  RuleSet { matchers }
+  RuleSet { matchers, kind: proof_only(kind), rules: proof_only(rules) }
 }
 
 // Returns each identity that matches, sorted by name so that the rules' order can't show.
 pub fn RuleSet.matches(self, index: TokenIndex) -> List<Identity> {
+  spec question = @question(index.tokens)
+
+  claim every name: Text { is_named(result, name) == question.matches(name) }
+  claim every identity in result { question.yields(identity) }
+  claim is_sorted_by_name(result)
   claim every identity in result {
     every token in identity.evidence {
       any original in index.tokens { identical(token, original) }
     }
   }
 
+  supports = @supports_in(index)
+  prove every name: Text { supports.has(name) == question.matches(name) }
+  prove every name, support in supports {
+    identical(
+      picked(support.evidence, index.tokens, index.tokens.size),
+      question.used_by(name, :evidence, index.tokens.size),
+    )
+      and identical(
+        picked(support.versions, index.tokens, index.tokens.size),
+        question.used_by(name, :version, index.tokens.size),
+      )
+  } by {
+    prove every at in 0..index.tokens.size {
+      records(supports, name, :evidence, at) == question.supports(name, :evidence, at)
+    }
+
+    prove every at in 0..index.tokens.size {
+      records(supports, name, :version, at) == question.supports(name, :version, at)
+    }
+
+    picked_is_used(support.evidence, question, name, :evidence, index.tokens.size)
+    picked_is_used(support.versions, question, name, :version, index.tokens.size)
+  }
+
+  identities = supports.map((name, support) => support.identity(name, index.tokens))
+  prove every identity in identities { question.yields(identity) }
+  prove every name: Text { is_named(identities, name) == supports.has(name) }
+  prove every j in 0..identities.size {
+    every i in 0..j { identities[i].name != identities[j].name }
+  }
+
+  identities.sorted_by(identity => identity.name[..])
+}
+
+// Pools the support for each identity that matches.
+fn RuleSet.supports_in(self, index: TokenIndex) -> Map<Text, Support> {
+  spec question = @question(index.tokens)
+
+  claim adds_nothing(result, question)
+  claim every rule in @rules {
+    if rule.kind == @kind { includes(result, rule, index.tokens) }
+  }
+
   var supports = Map<Text, Support>()
   for first_name, _ in index.positions {
+    invariant adds_nothing(supports, question)
+    invariant every done, filed in @matchers {
+      if index.positions.has(done) and not _rest.has(done) {
+        every matcher in filed { includes(supports, matcher.rule, index.tokens) }
+      }
+    }
+
     candidates = @matchers.get(first_name) else continue
-    for matcher in candidates {
-      support = matcher.support_in(index) else continue
-      edit total = supports.get_or_insert(matcher.name, Support {})
-      total.evidence.add_all(support.evidence)
-      total.versions.add_all(support.versions)
+    spec before = supports
+    for at, matcher in candidates {
+      invariant adds_nothing(supports, question)
+      invariant every done in candidates[..at] { includes(supports, done.rule, index.tokens) }
+      invariant every rule: Rule {
+        if includes(before, rule, index.tokens) { includes(supports, rule, index.tokens) }
+      }
+
+      matcher.add_support(index, edit supports)
     }
   }
 
+  prove every _, filed in @matchers {
+    every matcher in filed { includes(supports, matcher.rule, index.tokens) }
+  } by {
+    only_indexed_rules_match(matcher, index)
+  }
+
   supports
-    .map((name, support) => support.identity(name, index.tokens))
-    .sorted_by(identity => identity.name[..])
 }
 
 // A rule whose tokens and versions have been parsed.
@@ -137,6 +222,29 @@ fn Matcher.new(rule: Rule) -> Matcher fails Flaw {
 }
 
 fn parse_pattern(text: Str) -> Pattern { Pattern.parse(text) else fail Flaw.blank_token }
+
+fn Matcher.add_support(self, index: TokenIndex, edit supports: Map<Text, Support>) {
+  spec is_match = rule_matches(@rule, index.tokens)
+
+  claim every name: Text {
+    supports.has(name) == ((old supports).has(name) or is_match and name == @name)
+  }
+
+  claim every name: Text {
+    every role: Role {
+      every at: Size {
+        records(supports, name, role, at)
+          == (records(old supports, name, role, at)
+            or is_match and name == @name and uses_token(@rule, index.tokens, role, at))
+      }
+    }
+  }
+
+  support = @support_in(index) else return
+  edit total = supports.get_or_insert(@name, Support {})
+  total.evidence.add_all(support.evidence)
+  total.versions.add_all(support.versions)
+}
 
 // Returns none if the rule doesn't match.
 fn Matcher.support_in(self, index: TokenIndex) -> Support? {
@@ -224,10 +332,6 @@ fn Support.add_evidence(edit self, occurrences: [Occurrence]) {
   }
 }
 
-spec fn is_inside(occurrences: [Occurrence], at: Int) -> Bool {
-  any found in occurrences { found.first <= at <= found.last }
-}
-
 fn Support.add_versions(edit self, occurrences: [Occurrence]) {
   claim every at: Size {
     @versions.has(at) == ((old @versions).has(at) or any found in occurrences { found.last == at })
@@ -239,6 +343,10 @@ fn Support.add_versions(edit self, occurrences: [Occurrence]) {
 }
 
 fn Support.identity(self, name: Str, tokens: [Token]) -> Identity {
+  claim result.name == name
+  claim identical(result.evidence, picked(@evidence, tokens, tokens.size))
+  claim is_highest(result.version, picked(@versions, tokens, tokens.size))
+
   Identity {
     name,
     version: highest_version(tokens_at(@versions, tokens)),
@@ -247,13 +355,13 @@ fn Support.identity(self, name: Str, tokens: [Token]) -> Identity {
 }
 
 fn tokens_at(positions: Set<Size>, tokens: [Token]) -> List<Token> {
-  claim every token in result {
-    any original in tokens { identical(token, original) }
-  }
+  claim identical(result, picked(positions, tokens, tokens.size))
 
-  positions.keys()
-    .sorted()
-    .map(at => tokens.get(at) else panic("a match is among the tokens that were searched"))
+  in_order = positions.keys().sorted()
+  found =
+    in_order.map(at => tokens.get(at) else panic("a match is among the tokens that were searched"))
+  proof picked_in_order(positions, tokens, tokens.size, in_order, found)
+  found
 }
 
 // Of equal versions, such as "11" and "11.0", it returns the first.

@@ -1,0 +1,115 @@
+// The terms and lemmas that show that rules.stet does what meaning.stet says.
+part of rules
+
+// Each matcher comes from a rule of this kind, and is filed under its token's first name.
+spec fn holds_only(matchers: Map<Text, List<Matcher>>, kind: Kind, rules: [Rule]) -> Bool {
+  every first_name, candidates in matchers {
+    every matcher in candidates {
+      matcher.token.first_name() == first_name
+        and matcher.rule.kind == kind
+        and any rule in rules { identical(rule, matcher.rule) }
+    }
+  }
+}
+
+spec fn holds(matchers: Map<Text, List<Matcher>>, rule: Rule) -> Bool {
+  any _, candidates in matchers {
+    any matcher in candidates { identical(matcher.rule, rule) }
+  }
+}
+
+// This is why a string only has to try the rules that are filed under its own names.
+proof fn only_indexed_rules_match(matcher: Matcher, index: TokenIndex) {
+  claim if rule_matches(matcher.rule, index.tokens) {
+    index.positions.has(matcher.token.first_name())
+  }
+
+  prove every first in 0..index.tokens.size {
+    if is_hit(matcher.rule, index.tokens, first) { index.positions.has(matcher.token.first_name()) }
+  } by {
+    patterns.first_name_is_indexed(matcher.token, index, first)
+  }
+}
+
+spec fn is_inside(occurrences: [Occurrence], at: Int) -> Bool {
+  any found in occurrences { found.first <= at <= found.last }
+}
+
+spec fn Support.of(self, role: Role) -> Set<Size> {
+  match role {
+    :evidence => @evidence
+    :version => @versions
+  }
+}
+
+spec fn records(supports: Map<Text, Support>, name: Str, role: Role, at: Size) -> Bool {
+  supports.get(name) is some(support) and support.of(role).has(at)
+}
+
+// All that's recorded comes from a rule that matches.
+spec fn adds_nothing(supports: Map<Text, Support>, question: Question) -> Bool {
+  (every name: Text {
+    if supports.has(name) { question.matches(name) }
+  })
+    and every name: Text {
+      every role: Role {
+        every at: Size {
+          if records(supports, name, role, at) { question.supports(name, role, at) }
+        }
+      }
+    }
+}
+
+// If the rule matches, all that it uses is recorded.
+spec fn includes(supports: Map<Text, Support>, rule: Rule, tokens: [Token]) -> Bool {
+  if rule_matches(rule, tokens) {
+    supports.has(rule.name) and every role: Role {
+      every at: Size {
+        if uses_token(rule, tokens, role, at) { records(supports, rule.name, role, at) }
+      }
+    }
+  }
+}
+
+// The tokens at those of the positions that are before `end`.
+spec fn picked(positions: Set<Size>, tokens: [Token], end: Int) -> [Token] {
+  if not 0 < end <= min(tokens.size, Size.max_items()) { return [] }
+  earlier = picked(positions, tokens, end - 1)
+  if positions.has(end - 1) { earlier + [tokens[end - 1]] } else { earlier }
+}
+
+proof fn picked_in_order(
+  positions: Set<Size>,
+  tokens: [Token],
+  end: Int,
+  in_order: [Size],
+  found: [Token],
+) {
+  require 0 <= end <= tokens.size <= Size.max_items(), found.size == in_order.size
+  require every j in 0..in_order.size {
+    every i in 0..j { in_order[i] < in_order[j] }
+  }
+
+  require every i, at in in_order {
+    at < end and positions.has(at) and identical(found[i], tokens[at])
+  }
+
+  require every at in 0..end {
+    if positions.has(at) { in_order.has(at) }
+  }
+
+  claim identical(found, picked(positions, tokens, end))
+  decreases end
+
+  if end == 0 { return }
+  rest = if positions.has(end - 1) { found.size - 1 } else { found.size }
+  picked_in_order(positions, tokens, end - 1, in_order[..rest], found[..rest])
+}
+
+proof fn picked_is_used(positions: Set<Size>, question: Question, name: Str, role: Role, end: Int) {
+  require 0 <= end <= question.tokens.size <= Size.max_items()
+  require every at in 0..end { positions.has(at) == question.supports(name, role, at) }
+  claim identical(picked(positions, question.tokens, end), question.used_by(name, role, end))
+
+  if end > 0 { picked_is_used(positions, question, name, role, end - 1) }
+}
