@@ -1,5 +1,6 @@
 // Divides the matches of one kind into the best-supported ones and those that are set aside.
-import ./ranking { Ranking, has_pair, is_named }
+import ./meaning { is_ascending, is_sorted_by_name }
+import ./ranking { Ranking, each_is_ascending, has_pair, is_named }
 import ./rules { Identity }
 
 // What a string says about one kind. Both lists are sorted by name.
@@ -26,6 +27,9 @@ pub fn decide(matches: [Identity], order: Ranking) -> Finding {
   )
   claim every entry in result.set_aside { entry.is_explained(matches, order) }
   claim result.best.is_empty() == matches.is_empty() by { one_is_unbeaten(matches, order) }
+  claim if is_sorted_by_name(matches) {
+    every entry in result.set_aside { is_ascending(entry.imitated_by) }
+  }
 
   winners = order.winners_among(matches)
   var best = List<Identity>(), set_aside = List<SetAside>()
@@ -53,6 +57,7 @@ pub fn decide(matches: [Identity], order: Ranking) -> Finding {
 
 fn members_of(sets: Map<Text, Set<Text>>, key: Str) -> List<Text> {
   claim every member: Text { result.has(member) == has_pair(sets, key, member) }
+  claim if each_is_ascending(sets) { is_ascending(result) }
 
   set = sets.get(key) else return []
   set.keys()

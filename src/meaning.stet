@@ -1,5 +1,7 @@
 // What the caller's rules mean, for the claims to refer to. None of this runs, and none of it uses
 // the code that matches rules, so that one slip can't change both.
+import ./findings { Finding }
+import ./ranking { Imitation, Ranking, is_named }
 import ./rules { Identity, Kind, Rule }
 import ./syntax { Token }
 import ./version { Version }
@@ -96,6 +98,10 @@ pub spec fn uses_token(rule: Rule, tokens: [Token], role: Role, at: Int) -> Bool
 // A string's tokens, and the rules and the kind that it's asked about.
 pub spec data Question { rules: [Rule], kind: Kind, tokens: [Token] }
 
+pub spec fn ask(rules: [Rule], kind: Kind, text: Str) -> Question {
+  Question { rules, kind, tokens: tokens_of(text) }
+}
+
 // Whether this is a rule for that identity, and it matches.
 pub spec fn Question.indicates(self, rule: Rule, name: Str) -> Bool {
   rule.kind == @kind and rule.name == name and rule_matches(rule, @tokens)
@@ -127,6 +133,50 @@ pub spec fn Question.yields(self, identity: Identity) -> Bool {
   @matches(identity.name)
     and identical(identity.evidence, @used_by(identity.name, :evidence, @tokens.size))
     and is_highest(identity.version, @used_by(identity.name, :version, @tokens.size))
+}
+
+// Whether one identity imitates another, directly or through a chain. A Ranking is any order with
+// no circle, so this says that the imitations leave no choice.
+pub spec fn imitates(imitations: [Imitation], kind: Kind, name: Str, original: Str) -> Bool {
+  opaque
+
+  every order: Ranking {
+    if order.honors(kind, imitations) { order.outranks(name, original) }
+  }
+}
+
+pub spec fn Question.sets_aside(self, imitations: [Imitation], winner: Str, loser: Str) -> Bool {
+  @matches(winner) and imitates(imitations, @kind, winner, loser)
+}
+
+pub spec fn Question.is_beaten(self, imitations: [Imitation], name: Str) -> Bool {
+  any winner: Text { @sets_aside(imitations, winner, name) }
+}
+
+// All that a finding has to be. Only one finding meets this.
+pub spec fn Question.has_answer(self, imitations: [Imitation], finding: Finding) -> Bool {
+  losers = finding.set_aside.map(entry => entry.identity)
+  (every name: Text {
+    is_named(finding.best, name) == (@matches(name) and not @is_beaten(imitations, name))
+  })
+    and (every name: Text {
+      is_named(losers, name) == (@matches(name) and @is_beaten(imitations, name))
+    })
+    and (every identity in finding.best { @yields(identity) })
+    and (every identity in losers { @yields(identity) })
+    and is_sorted_by_name(finding.best)
+    and is_sorted_by_name(losers)
+    and every entry in finding.set_aside {
+      is_ascending(entry.imitated_by) and every winner: Text {
+        entry.imitated_by.has(winner) == @sets_aside(imitations, winner, entry.identity.name)
+      }
+    }
+}
+
+pub spec fn is_ascending(names: [Text]) -> Bool {
+  every j in 0..names.size {
+    every i in 0..j { names[i] < names[j] }
+  }
 }
 
 pub spec fn is_sorted_by_name(identities: [Identity]) -> Bool {

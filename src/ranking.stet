@@ -1,4 +1,5 @@
 // Says which identities win over which.
+import ./meaning { is_ascending, is_sorted_by_name }
 import ./rules { Identity, Kind }
 
 // Says that `name` sends the tokens of `imitates`, which is of the same kind.
@@ -73,8 +74,20 @@ pub fn Ranking.winners_among(self, matches: [Identity]) -> Map<Text, Set<Text>> 
     }
   }
 
+  claim if is_sorted_by_name(matches) { each_is_ascending(result) }
+
   var winners = Map<Text, Set<Text>>()
-  for identity in matches {
+  for at, identity in matches {
+    invariant every loser: Text {
+      every winner: Text {
+        has_pair(winners, loser, winner)
+          == (is_named(matches[..at], winner) and @outranks(winner, loser))
+      }
+    }
+
+    invariant if is_sorted_by_name(matches) { each_is_ascending(winners) }
+
+    prove if is_sorted_by_name(matches) { none_is_after(winners, identity.name) }
     if @imitated.get(identity.name) is some(losers) {
       add_to_each(edit winners, losers, identity.name)
     }
@@ -147,7 +160,12 @@ fn add_to_each(edit sets: Map<Text, Set<Text>>, keys: Set<Text>, member: Str) {
     }
   }
 
+  spec keeps_order = each_is_ascending(old sets) and none_is_after(old sets, member)
+
+  claim if keeps_order { each_is_ascending(sets) }
+
   for key in keys {
+    invariant if keeps_order { each_is_ascending(sets) and none_is_after(sets, member) }
     invariant every a: Text {
       every b: Text {
         has_pair(sets, a, b)
@@ -161,4 +179,14 @@ fn add_to_each(edit sets: Map<Text, Set<Text>>, keys: Set<Text>, member: Str) {
 
 pub spec fn has_pair(sets: Map<Text, Set<Text>>, key: Str, member: Str) -> Bool {
   sets.get(key) is some(set) and set.has(member)
+}
+
+pub spec fn each_is_ascending(sets: Map<Text, Set<Text>>) -> Bool {
+  every _, set in sets { is_ascending(set.keys()) }
+}
+
+spec fn none_is_after(sets: Map<Text, Set<Text>>, limit: Str) -> Bool {
+  every _, set in sets {
+    every member in set { member <= limit }
+  }
 }

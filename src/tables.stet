@@ -1,14 +1,29 @@
 // The caller's table, and the answer that it gives for a string.
 import ./findings { Finding }
+import ./meaning { Question, ask, imitates, is_sorted_by_name }
 import ./patterns { TokenIndex }
-import ./ranking { CircularImitation, Imitation, Ranking }
+import ./ranking { CircularImitation, Imitation, Ranking, is_named }
 import ./rules { BadRule, Identity, Kind, Rule, RuleSet }
 import ./syntax
 
 // Rules and imitations that have been checked and indexed. Build one, and use it for every string.
-pub type Table { clients: Section, engines: Section, platforms: Section }
+pub type Table {
+  clients: Section,
+  engines: Section,
+  platforms: Section,
+  rules: ProofOnly<List<Rule>>,
+  imitations: ProofOnly<List<Imitation>>,
+}
+  claim @clients.is_built_from(:client, @rules, @imitations)
+  claim @engines.is_built_from(:engine, @rules, @imitations)
+  claim @platforms.is_built_from(:platform, @rules, @imitations)
 
-type Section { rule_set: RuleSet, order: Ranking }
+type Section { rule_set: RuleSet, order: Ranking, imitations: ProofOnly<List<Imitation>> }
+  claim every a: Text {
+    every b: Text {
+      @order.outranks(a, b) == imitates(@imitations, @rule_set.kind, a, b)
+    }
+  }
 
 pub data Report { client: Finding, engine: Finding, platform: Finding }
 
@@ -48,16 +63,26 @@ pub fn Table.new(rules: [Rule], imitations: [Imitation]) -> Table
     }
   }
 
+  claim if succeeds {
+    identical(result.rules, rules) and identical(result.imitations, imitations)
+  }
+
   check_names(rules, imitations)
   Table {
     clients: Section(:client, rules, imitations),
     engines: Section(:engine, rules, imitations),
     platforms: Section(:platform, rules, imitations),
+    rules: proof_only(rules),
+    imitations: proof_only(imitations),
   }
 }
 
 // Names the best-supported client, engine and platform in a user-agent string.
 pub fn Table.identify(self, text: Str) -> Report {
+  claim every kind: Kind {
+    ask(@rules, kind, text).has_answer(@imitations, result.of(kind))
+  }
+
   claim every kind: Kind { is_ranked_by(result.of(kind), @section(kind).order) }
   claim every kind: Kind { has_real_evidence(result.of(kind), text) }
 
@@ -79,10 +104,19 @@ fn check_names(rules: [Rule], imitations: [Imitation]) {
 }
 
 fn Section.new(kind: Kind, rules: [Rule], imitations: [Imitation]) -> Section {
-  Section { rule_set: RuleSet(kind, rules), order: Ranking(kind, imitations) }
+  claim if succeeds { result.is_built_from(kind, rules, imitations) }
+
+  Section {
+    rule_set: RuleSet(kind, rules),
+    order: Ranking(kind, imitations),
+    imitations: proof_only(imitations),
+  }
 }
 
 fn Section.find(self, index: TokenIndex) -> Finding {
+  spec question = @rule_set.question(index.tokens)
+
+  claim question.has_answer(@imitations, result)
   claim is_ranked_by(result, @order)
   claim every identity in matches_in(result) {
     every token in identity.evidence {
@@ -90,7 +124,31 @@ fn Section.find(self, index: TokenIndex) -> Finding {
     }
   }
 
-  findings.decide(@rule_set.matches(index), @order)
+  matches = @rule_set.matches(index)
+  finding = findings.decide(matches, @order)
+  prove every identity in matches {
+    findings.loses(identity, matches, @order) == question.is_beaten(@imitations, identity.name)
+  }
+
+  prove is_sorted_by_name(finding.best)
+  prove is_sorted_by_name(finding.set_aside.map(entry => entry.identity))
+  prove every name: Text {
+    is_named(finding.best, name)
+      == (question.matches(name) and not question.is_beaten(@imitations, name))
+  }
+
+  prove every name: Text {
+    is_named(finding.set_aside.map(entry => entry.identity), name)
+      == (question.matches(name) and question.is_beaten(@imitations, name))
+  }
+
+  finding
+}
+
+spec fn Section.is_built_from(self, kind: Kind, rules: [Rule], imitations: [Imitation]) -> Bool {
+  @rule_set.kind == kind
+    and identical(@rule_set.rules, rules)
+    and identical(@imitations, imitations)
 }
 
 spec fn Table.section(self, kind: Kind) -> Section {
