@@ -199,3 +199,33 @@ pub spec fn is_highest(highest: Version?, tokens: [Token]) -> Bool {
       }
     }
 }
+
+// Whether a table has to be accepted. A Ranking can honor the imitations unless they form a circle.
+pub spec fn is_valid_table(rules: [Rule], imitations: [Imitation]) -> Bool {
+  (every rule in rules { is_valid_rule(rule) })
+    and has_rules_for(rules, imitations)
+    and every kind: Kind {
+      any order: Ranking { order.honors(kind, imitations) }
+    }
+}
+
+pub spec fn is_valid_rule(rule: Rule) -> Bool {
+  opaque
+
+  not rule.name.is_blank()
+    and tokens_of(rule.token).size > 0
+    and (every pattern in rule.also { tokens_of(pattern).size > 0 })
+    and (if rule.version is :from(pattern) { tokens_of(pattern).size > 0 })
+    and if version_of(rule.at_least) is some(low) and version_of(rule.below) is some(high) {
+      low.is_before(high)
+    }
+}
+
+pub spec fn has_rules_for(rules: [Rule], imitations: [Imitation]) -> Bool {
+  every imitation in imitations {
+    (any rule in rules { rule.kind == imitation.kind and rule.name == imitation.name })
+      and any rule in rules {
+        rule.kind == imitation.kind and rule.name == imitation.imitates
+      }
+  }
+}

@@ -2,8 +2,8 @@
 part proofs/rules
 
 import ./meaning {
-  Question, Role, is_sorted_by_name, uses_token, covers, is_highest, is_hit, is_in_range, occurs,
-  occurs_at, reads_version, relies_on, rule_matches, tokens_of, version_of,
+  Question, Role, is_sorted_by_name, uses_token, covers, is_highest, is_hit, is_in_range,
+  is_valid_rule, occurs, occurs_at, reads_version, relies_on, rule_matches, tokens_of, version_of,
 }
 import ./patterns { Occurrence, Pattern, TokenIndex }
 import ./ranking { is_named }
@@ -68,6 +68,10 @@ pub spec fn RuleSet.question(self, tokens: [Token]) -> Question {
 }
 
 pub fn RuleSet.new(kind: Kind, rules: [Rule]) -> RuleSet fails BadRule {
+  claim succeeds == every rule in rules {
+    if rule.kind == kind { is_valid_rule(rule) }
+  }
+
   claim if succeeds { result.kind == kind and identical(result.rules, rules) }
 
   var matchers = Map<Text, List<Matcher>>()
@@ -198,6 +202,7 @@ type Matcher {
 type ParsedSource = own | from(Pattern) | unknown
 
 fn Matcher.new(rule: Rule) -> Matcher fails Flaw {
+  claim succeeds == is_valid_rule(rule)
   claim if succeeds { identical(result.rule, rule) }
 
   if rule.name.is_blank() { fail :blank_name }

@@ -1,6 +1,6 @@
 // The caller's table, and the answer that it gives for a string.
 import ./findings { Finding }
-import ./meaning { Question, ask, imitates, is_sorted_by_name }
+import ./meaning { Question, ask, has_rules_for, imitates, is_valid_table, is_sorted_by_name }
 import ./patterns { TokenIndex }
 import ./ranking { CircularImitation, Imitation, Ranking, is_named }
 import ./rules { BadRule, Identity, Kind, Rule, RuleSet }
@@ -48,6 +48,7 @@ UnknownName is Shown {
 // The order of the rules and of the imitations makes no difference to any answer.
 pub fn Table.new(rules: [Rule], imitations: [Imitation]) -> Table
     fails BadRule | UnknownName | CircularImitation {
+  claim succeeds == is_valid_table(rules, imitations)
   claim if succeeds {
     every imitation in imitations {
       result.ranks(imitation.kind, imitation.name, imitation.imitates)
@@ -95,6 +96,8 @@ pub fn Table.identify(self, text: Str) -> Report {
 }
 
 fn check_names(rules: [Rule], imitations: [Imitation]) {
+  claim succeeds == has_rules_for(rules, imitations)
+
   known = Set.of(rules.map(rule => (rule.kind, rule.name)))
   for imitation in imitations {
     for name in [imitation.name, imitation.imitates] {
