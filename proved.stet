@@ -1,18 +1,22 @@
 // Laws about building a table and then using it. This file is only here for its proofs.
-import ./src/meaning { ask }
+import ./src/meaning { ask, is_valid_table }
+import ./src/proofs/order { answer_ignores_order, have_same_items, validity_ignores_order }
 import ./src/ranking { Imitation, is_named }
 import ./src/rules { Kind, Rule }
 import ./src/tables { Report, Table, matches_in }
 
-// The whole answer follows from the caller's own rules, imitations and string.
-pub fn the_answer_is_exact(rules: [Rule], imitations: [Imitation], text: Str) -> Report {
-  claim if succeeds {
+// The whole answer follows from the caller's own rules, imitations and string. It's none if the
+// table is refused.
+pub fn the_answer_is_exact(rules: [Rule], imitations: [Imitation], text: Str) -> Report? {
+  claim (result is not none) == is_valid_table(rules, imitations)
+  claim if result is some(report) {
     every kind: Kind {
-      ask(rules, kind, text).has_answer(imitations, result.of(kind))
+      ask(rules, kind, text).has_answer(imitations, report.of(kind))
     }
   }
 
-  Table(rules, imitations).identify(text)
+  known = Table(rules, imitations) catch _ { return none }
+  known.identify(text)
 }
 
 // Each match is either named or set aside, and if anything matched, something is named.
@@ -58,4 +62,41 @@ pub fn an_imitator_always_wins(rules: [Rule], imitations: [Imitation], text: Str
   }
 
   Table(rules, imitations).identify(text)
+}
+
+// Two tables that list the same things are both refused, or give the very same report.
+pub fn order_never_matters(
+  rules: [Rule],
+  imitations: [Imitation],
+  reordered_rules: [Rule],
+  reordered_imitations: [Imitation],
+  text: Str,
+) -> (Report?, Report?) {
+  spec is_reordered =
+    have_same_items(rules, reordered_rules) and have_same_items(imitations, reordered_imitations)
+
+  claim if is_reordered { identical(result.0, result.1) } by {
+    validity_ignores_order(rules, imitations, reordered_rules, reordered_imitations)
+    if result.0 is some(a) and result.1 is some(b) {
+      prove every kind: Kind { identical(a.of(kind), b.of(kind)) } by {
+        answer_ignores_order(
+          ask(rules, kind, text),
+          imitations,
+          a.of(kind),
+          ask(reordered_rules, kind, text),
+          reordered_imitations,
+          b.of(kind),
+        )
+      }
+
+      prove identical(a.of(:client), b.of(:client))
+        and identical(a.of(:engine), b.of(:engine))
+        and identical(a.of(:platform), b.of(:platform))
+    }
+  }
+
+  (
+    the_answer_is_exact(rules, imitations, text),
+    the_answer_is_exact(reordered_rules, reordered_imitations, text),
+  )
 }

@@ -1,0 +1,118 @@
+// Shows that meaning.stet leaves only one answer, which can't depend on the order of the table.
+import /src/findings { Finding }
+import /src/meaning {
+  Question, Role, imitates, is_ascending, is_highest, is_sorted_by_name, is_valid_table,
+}
+import /src/ranking { Imitation, Ranking, is_named }
+import /src/rules { Identity, Kind, Rule }
+import /src/syntax { Token }
+import /src/version { Version }
+
+// The lists differ at most in their order, and in how often an item is repeated.
+pub spec fn have_same_items<T: Exact>(a: [T], b: [T]) -> Bool {
+  (every x in a {
+    any y in b { identical(x, y) }
+  })
+    and every y in b {
+      any x in a { identical(x, y) }
+    }
+}
+
+pub proof fn validity_ignores_order(
+  rules_a: [Rule],
+  a: [Imitation],
+  rules_b: [Rule],
+  b: [Imitation],
+) {
+  require have_same_items(rules_a, rules_b), have_same_items(a, b)
+  claim is_valid_table(rules_a, a) == is_valid_table(rules_b, b)
+
+  prove every kind: Kind {
+    every order: Ranking { order.honors(kind, a) == order.honors(kind, b) }
+  }
+}
+
+pub proof fn answer_ignores_order(
+  a: Question,
+  imitations_a: [Imitation],
+  finding_a: Finding,
+  b: Question,
+  imitations_b: [Imitation],
+  finding_b: Finding,
+) {
+  require are_alike(a, b), have_same_items(imitations_a, imitations_b)
+  require a.has_answer(imitations_a, finding_a), b.has_answer(imitations_b, finding_b)
+  claim identical(finding_a, finding_b)
+
+  prove every order: Ranking {
+    order.honors(a.kind, imitations_a) == order.honors(a.kind, imitations_b)
+  }
+
+  prove every name: Text { a.matches(name) == b.matches(name) }
+  prove every winner: Text {
+    every loser: Text {
+      a.sets_aside(imitations_a, winner, loser) == b.sets_aside(imitations_b, winner, loser)
+    }
+  }
+
+  prove every name: Text {
+    a.is_beaten(imitations_a, name) == b.is_beaten(imitations_b, name)
+  }
+
+  identities_agree(a, finding_a.best, b, finding_b.best)
+  identities_agree(
+    a,
+    finding_a.set_aside.map(entry => entry.identity),
+    b,
+    finding_b.set_aside.map(entry => entry.identity),
+  )
+  prove every at, entry in finding_a.set_aside { identical(entry, finding_b.set_aside[at]) } by {
+    prove identical(entry.identity, finding_b.set_aside[at].identity)
+    names_agree(entry.imitated_by, finding_b.set_aside[at].imitated_by)
+  }
+}
+
+spec fn are_alike(a: Question, b: Question) -> Bool {
+  have_same_items(a.rules, b.rules) and a.kind == b.kind and identical(a.tokens, b.tokens)
+}
+
+proof fn identities_agree(a: Question, xs: [Identity], b: Question, ys: [Identity]) {
+  require are_alike(a, b), is_sorted_by_name(xs), is_sorted_by_name(ys)
+  require every x in xs { a.yields(x) }, every y in ys { b.yields(y) }
+  require every name: Text { is_named(xs, name) == is_named(ys, name) }
+  claim identical(xs, ys)
+
+  prove every x in xs {
+    every y in ys {
+      if x.name == y.name { identical(x, y) }
+    }
+  } by {
+    same_tokens_are_used(a, b, x.name, :evidence, a.tokens.size)
+    same_tokens_are_used(a, b, x.name, :version, a.tokens.size)
+    one_is_highest(x.version, y.version, a.used_by(x.name, :version, a.tokens.size))
+  }
+
+  prove every x in xs { is_named(ys, x.name) }
+  prove every y in ys { is_named(xs, y.name) }
+
+  same_members_sorted(xs, ys, (x, y) => x.name < y.name)
+}
+
+proof fn names_agree(xs: [Text], ys: [Text]) {
+  require is_ascending(xs), is_ascending(ys), every name: Text { xs.has(name) == ys.has(name) }
+  claim identical(xs, ys)
+
+  same_members_sorted(xs, ys, (x, y) => x < y)
+}
+
+proof fn same_tokens_are_used(a: Question, b: Question, name: Str, role: Role, end: Int) {
+  require are_alike(a, b)
+  claim identical(a.used_by(name, role, end), b.used_by(name, role, end))
+
+  if end > 0 { same_tokens_are_used(a, b, name, role, end - 1) }
+}
+
+proof fn one_is_highest(a: Version?, b: Version?, tokens: [Token]) {
+  require is_highest(a, tokens), is_highest(b, tokens)
+  claim identical(a, b)
+}
