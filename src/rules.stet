@@ -226,7 +226,12 @@ fn Matcher.new(rule: Rule) -> Matcher fails Flaw {
   }
 }
 
-fn parse_pattern(text: Str) -> Pattern { Pattern.parse(text) else fail Flaw.blank_token }
+fn parse_pattern(text: Str) -> Pattern {
+  claim succeeds == (tokens_of(text).size > 0)
+  claim if succeeds { result.source == text }
+
+  Pattern.parse(text) else fail Flaw.blank_token
+}
 
 fn Matcher.add_support(self, index: TokenIndex, edit supports: Map<Text, Support>) {
   spec is_match = rule_matches(@rule, index.tokens)

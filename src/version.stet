@@ -1,4 +1,5 @@
 // Versions, and their order. Any text is a version, since clients send all sorts.
+part proofs/version
 
 const digit_set = ascii_set("0123456789")
 const punctuation = ascii_set_where(byte => not byte.is_digit() and not byte.is_letter())
@@ -23,13 +24,16 @@ type WholeNumber { digits: List<u8> }
 type Part = word(List<u8>) | number(WholeNumber)
 
 pub fn Version.new(text: Str) -> Version {
+  claim pieces_of(result.parts) == pieces_in(text.bytes)
+
   has_v_prefix = text.bytes is ['v' | 'V', '0'..='9', ..]
-  Version { spelling: text, parts: parts_of(text.bytes[if has_v_prefix { 1 } else { 0 }..]) }
+  Version { spelling: text, parts: parts_of(text.bytes, if has_v_prefix { 1 } else { 0 }) }
 }
 
 // The first part that differs decides. If one version ends there, a number makes the other later
 // and a word makes it earlier, so 4.0b2 comes before 4, and 4 before 4.0.1.
 pub fn Version.is_before(self, other: Version) -> Bool {
+  claim result == precedes(pieces_of(@parts), pieces_of(other.parts))
   claim every i in 0..min(@parts.size, other.parts.size) {
     if @parts[..i] == other.parts[..i]
         and @parts[i] is :number(a)
@@ -40,6 +44,7 @@ pub fn Version.is_before(self, other: Version) -> Bool {
   }
 
   at = @parts.common_prefix(other.parts).size
+  proof first_difference_decides(@parts, other.parts, at)
   our_part: read Part? = @parts.get(at)
   their_part: read Part? = other.parts.get(at)
   match (our_part, their_part) {
@@ -52,6 +57,19 @@ pub fn Version.is_before(self, other: Version) -> Bool {
 
 pub fn Version.is_at_least(self, other: Version) -> Bool { not @is_before(other) }
 
+// If two versions are written alike up to a number, the smaller number comes first, however long
+// the numbers are and whatever follows them.
+pub proof fn numbers_compare_by_value(a: Text, b: Text, start: Int, a_end: Int, b_end: Int) {
+  require is_number_at(a.bytes, start, a_end), is_number_at(b.bytes, start, b_end)
+  require a.bytes[..start] == b.bytes[..start]
+  require value(a.bytes[start..a_end]) < value(b.bytes[start..b_end])
+  claim Version(a).is_before(Version(b))
+
+  prove prefix_size(a.bytes) == prefix_size(b.bytes) <= start
+
+  smaller_number_precedes(a.bytes, a_end, b.bytes, b_end, start, prefix_size(a.bytes), [])
+}
+
 // Versions fall into one order, so a range or a highest version always means something.
 pub proof fn order_is_total(a: Version, b: Version, c: Version) {
   claim (a == b) == (not a.is_before(b) and not b.is_before(a))
@@ -61,9 +79,17 @@ pub proof fn order_is_total(a: Version, b: Version, c: Version) {
 }
 
 // Each run of digits is a number, each run of letters is a word, and punctuation only separates.
-fn parts_of(bytes: [u8]) -> List<Part> {
-  var parts = List<Part>(), at = bytes.skip(0, punctuation)
+fn parts_of(bytes: [u8], from: Size) -> List<Part> {
+  proved require from <= bytes.size
+  claim pieces_of(result) == read_on(bytes, from, [])
+
+  var parts = List<Part>(), at = bytes.skip(from, punctuation)
+  proof punctuation_is_skipped(bytes, from, at, [])
   while at < bytes.size {
+    invariant 0 <= at <= bytes.size and (at == bytes.size or class_of(bytes[at]) is not :other)
+    invariant read_on(bytes, at, pieces_of(parts)) == read_on(bytes, from, [])
+
+    spec before = pieces_of(parts)
     start = at
     if bytes[at].is_digit() {
       at = bytes.skip(at, digit_set)
@@ -74,6 +100,9 @@ fn parts_of(bytes: [u8]) -> List<Part> {
       parts.push(:word(bytes[start..at].lower_ascii()))
     }
 
+    proof only_one_run(bytes, start, at)
+    prove pieces_of(parts) == with_run(before, bytes[start..at])
+    proof punctuation_is_skipped(bytes, at, bytes.skip(at, punctuation), pieces_of(parts))
     at = bytes.skip(at, punctuation)
   }
 
@@ -83,7 +112,17 @@ fn parts_of(bytes: [u8]) -> List<Part> {
 
 // This makes 4.0.0 the same as 4, and 4.0b2 the same as 4b2.
 fn drop_trailing_zeros(edit parts: List<Part>) {
-  while parts.last() is some(:number(number)) and number.digits.is_empty() { _ = parts.pop() }
+  claim pieces_of(parts) == without_end_zeros(pieces_of(old parts))
+
+  while parts.last() is some(:number(number)) and number.digits.is_empty() {
+    invariant without_end_zeros(pieces_of(parts)) == without_end_zeros(pieces_of(old parts))
+
+    _ = parts.pop()
+  }
+
+  prove pieces_of(parts).last() != Piece.number(0) by {
+    if parts.last() is some(:number(last)) { digits_sort_by_value(last.digits, []) }
+  }
 }
 
 fn WholeNumber.new(digits: [u8]) -> WholeNumber {

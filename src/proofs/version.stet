@@ -1,0 +1,175 @@
+// What a version's text means, and the lemmas that show that version.stet follows it.
+part of version
+
+spec type Piece = word([u8]) | number(Int)
+spec type ByteClass = digit | letter | other
+
+spec fn class_of(byte: u8) -> ByteClass {
+  if '0' <= byte <= '9' { return :digit }
+  if 'a' <= byte <= 'z' or 'A' <= byte <= 'Z' or byte > 127 { :letter } else { :other }
+}
+
+spec fn pieces_in(text: [u8]) -> [Piece] { read_on(text, prefix_size(text), []) }
+
+spec fn prefix_size(text: [u8]) -> Int {
+  if text.size > 1 and (text[0] == 'v' or text[0] == 'V') and class_of(text[1]) is :digit {
+    1
+  } else {
+    0
+  }
+}
+
+// The pieces of the whole text, given those that come before `at`.
+spec fn read_on(text: [u8], at: Int, done: [Piece]) -> [Piece] {
+  decreases text.size - at
+
+  if not 0 <= at < text.size { return without_end_zeros(done) }
+  read_on(text, run_end(text, at), with_run(done, text[at..run_end(text, at)]))
+}
+
+spec fn with_run(done: [Piece], run: [u8]) -> [Piece] {
+  match class_of(run.first() else '.') {
+    :digit => done + [Piece.number(value(run))]
+    :letter => without_end_zeros(done) + [Piece.word(run.lower_ascii())]
+    :other => done
+  }
+}
+
+spec fn run_end(text: [u8], at: Int) -> Int {
+  claim if 0 <= at < text.size { is_run(text, at, result) }
+  decreases text.size - at
+
+  if 0 <= at < text.size - 1 and class_of(text[at + 1]) == class_of(text[at]) {
+    run_end(text, at + 1)
+  } else {
+    at + 1
+  }
+}
+
+spec fn is_run(text: [u8], start: Int, end: Int) -> Bool {
+  0 <= start < end <= text.size
+    and (every at in start..end { class_of(text[at]) == class_of(text[start]) })
+    and (end == text.size or class_of(text[end]) != class_of(text[start]))
+}
+
+spec fn without_end_zeros(pieces: [Piece]) -> [Piece] {
+  claim result.size <= pieces.size and result == pieces[..result.size]
+  claim every at in result.size..pieces.size { pieces[at] == Piece.number(0) }
+
+  if pieces.last() == Piece.number(0) {
+    without_end_zeros(pieces[..pieces.size - 1])
+  } else {
+    pieces
+  }
+}
+
+spec fn piece_of(part: Part) -> Piece {
+  match part {
+    :word(letters) => :word(letters)
+    :number(number) => :number(value(number.digits))
+  }
+}
+
+spec fn pieces_of(parts: [Part]) -> [Piece] { parts.map(part => piece_of(part)) }
+
+proof fn only_one_run(text: [u8], start: Int, end: Int) {
+  require is_run(text, start, end)
+  claim run_end(text, start) == end
+}
+
+proof fn punctuation_is_skipped(text: [u8], from: Int, to: Int, done: [Piece]) {
+  require 0 <= from <= to <= text.size, every at in from..to { class_of(text[at]) is :other }
+  require to == text.size or class_of(text[to]) is not :other
+  claim read_on(text, from, done) == read_on(text, to, done)
+
+  if from < to { only_one_run(text, from, to) }
+}
+
+// The first piece that differs decides.
+spec fn precedes(a: [Piece], b: [Piece]) -> Bool {
+  any at in 0..=min(a.size, b.size) { a[..at] == b[..at] and is_lower(a.get(at), b.get(at)) }
+}
+
+// Words come first, then the end of a version, and then numbers.
+spec fn is_lower(a: Piece?, b: Piece?) -> Bool {
+  match a {
+    some(:word(ours)) => if b is some(:word(theirs)) { ours.less(theirs) } else { true }
+    none => b is some(:number(_))
+    some(:number(ours)) => b is some(:number(theirs)) and ours < theirs
+  }
+}
+
+proof fn pieces_tell_parts_apart(a: Part, b: Part) {
+  claim (piece_of(a) == piece_of(b)) == (a == b)
+
+  if a is :number(x) and b is :number(y) { digits_sort_by_value(x.digits, y.digits) }
+}
+
+proof fn first_difference_decides(a: [Part], b: [Part], at: Int) {
+  require 0 <= at <= min(a.size, b.size), a[..at] == b[..at]
+  require at == min(a.size, b.size) or a[at] != b[at]
+  claim precedes(pieces_of(a), pieces_of(b)) == is_lower(pieces_of(a).get(at), pieces_of(b).get(at))
+
+  prove pieces_of(a)[..at] == pieces_of(b)[..at]
+
+  if at < min(a.size, b.size) { pieces_tell_parts_apart(a[at], b[at]) }
+}
+
+// Whether these are all the digits of one number.
+pub spec fn is_number_at(text: [u8], start: Int, end: Int) -> Bool {
+  is_run(text, start, end)
+    and class_of(text[start]) is :digit
+    and (start == 0 or class_of(text[start - 1]) is not :digit)
+}
+
+// Reading on only adds pieces, unless it first drops the zeros at the end.
+proof fn what_is_read_stays(text: [u8], at: Int, done: [Piece]) {
+  spec all = read_on(text, at, done)
+  spec kept = without_end_zeros(done)
+
+  claim kept.is_prefix_of(all)
+  claim done.is_prefix_of(all) or all.get(kept.size) is not some(:number(_))
+
+  decreases text.size - at
+
+  if not 0 <= at < text.size { return }
+  next = with_run(done, text[at..run_end(text, at)])
+  what_is_read_stays(text, run_end(text, at), next)
+}
+
+proof fn smaller_number_precedes(
+  a: [u8],
+  a_end: Int,
+  b: [u8],
+  b_end: Int,
+  start: Int,
+  at: Int,
+  done: [Piece],
+) {
+  require is_number_at(a, start, a_end), is_number_at(b, start, b_end), a[..start] == b[..start]
+  require value(a[start..a_end]) < value(b[start..b_end]), 0 <= at <= start
+  claim precedes(read_on(a, at, done), read_on(b, at, done))
+  decreases start - at
+
+  if at < start {
+    end = run_end(a, at)
+    prove end <= start
+    only_one_run(b, at, end)
+    prove a[at..end] == b[at..end]
+    smaller_number_precedes(a, a_end, b, b_end, start, end, with_run(done, a[at..end]))
+    return
+  }
+
+  only_one_run(a, start, a_end)
+  only_one_run(b, start, b_end)
+  lower = done + [Piece.number(value(a[start..a_end]))]
+  higher = done + [Piece.number(value(b[start..b_end]))]
+  what_is_read_stays(a, a_end, lower)
+  what_is_read_stays(b, b_end, higher)
+  ours = read_on(a, a_end, lower)
+  theirs = read_on(b, b_end, higher)
+  prove higher.is_prefix_of(theirs)
+  difference = if lower.is_prefix_of(ours) { done.size } else { without_end_zeros(lower).size }
+  prove ours[..difference] == theirs[..difference]
+    and is_lower(ours.get(difference), theirs.get(difference))
+}
