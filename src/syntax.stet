@@ -32,6 +32,10 @@ pub fn UserAgent.products(self) -> List<Token> { @tokens.filter(token => token.c
 
 pub fn parse(text: Str) -> UserAgent {
   claim every token in result.tokens { token.is_in(text) }
+  claim every token in result.tokens {
+    token.is_name_and_version() and ends_word(text, token.end())
+  }
+
   claim nothing_is_dropped(text, result.tokens, text.size)
 
   var parser = Parser { text }
@@ -59,6 +63,9 @@ type Parser {
 }
   claim @text.is_boundary(@at)
   claim every token in @tokens { token.is_in(@text) }
+  claim every token in @tokens {
+    token.is_name_and_version() and ends_word(@text, token.end())
+  }
   claim nothing_is_dropped(@text, @tokens, @at)
   claim if @open is some(index) { index < @comments.size }
   claim every index, comment in @comments {
@@ -153,6 +160,9 @@ fn is_separator(byte: u8) -> Bool { byte is 0..=' ' | '(' | ')' | '[' | ']' | ';
 fn next_word(text: Str, from: Size) -> Size? {
   proved require text.is_boundary(from)
   claim if result is some(next) { starts_word(text, next) and is_gap(text, from, next) }
+  claim if result is some(next) {
+    every at in from..next { text[at] <= ' ' }
+  }
 
   start = text.bytes.skip(from, spaces)
   if is_separator(try text.get(start)) { none } else { start }
@@ -161,9 +171,12 @@ fn next_word(text: Str, from: Size) -> Size? {
 fn word_end(text: Str, start: Size) -> Size {
   proved require starts_word(text, start)
   claim start < result and text.is_boundary(result)
+  claim is_one_word(text.bytes[start..result]) and ends_word(text, result)
 
   var at = start
   while text.get(at) is some(byte) and not is_separator(byte) {
+    invariant start <= at <= text.size and is_one_word(text.bytes[start..at])
+
     is_escape = byte == '\\' and text.get(at + 1) is some('(' | ')' | '\\')
     at += if is_escape { 2 } else { 1 }
   }
@@ -173,6 +186,15 @@ fn word_end(text: Str, start: Size) -> Size {
 
 // Splits "Chrome/120.0" or "rv:109.0". A URL or a path has no version, despite its slashes.
 fn split_version(word: Str) -> (Str, Str?) {
+  spec name_size = result.0.size
+
+  claim result.0.bytes.is_prefix_of(word.bytes) and (name_size > 0 or word.size == 0)
+  claim name_size == word.size or word[name_size] is '/' | ':'
+  claim match result.1 {
+    some(version) => name_size + 1 < word.size and version.bytes == word.bytes[name_size + 1..]
+    none => word.size <= name_size + 1
+  }
+
   (name, version) = match (word.cut('/'), word.cut(':')) {
     ((before, some(after)), _) => (before, after)
     (_, (before, some(after))) if after.get(0) is none | some('0'..='9') => (before, after)
@@ -195,6 +217,34 @@ pub spec fn Token.is_in(self, text: Str) -> Bool {
   @start < @end() <= text.size and @text.bytes == text.bytes[@start..@end()]
 }
 
+// A token's text is its name and its version, which are one word each, with only a "/", a ":" or
+// spaces between them.
+spec fn Token.is_name_and_version(self) -> Bool {
+  opaque
+
+  version = if @version is some(found) { found.written() } else { [] }
+  version_start = @text.size - version.size
+  0 < @name.size <= version_start
+    and @text.bytes[..@name.size] == @name.bytes
+    and is_one_word(@name.bytes)
+    and @text.bytes[version_start..] == version
+    and is_one_word(version)
+    and every at in @name.size..version_start {
+      @text[at] <= ' ' or at == @name.size and @text[at] is '/' | ':'
+    }
+}
+
+// The only separators in a word are parentheses that follow a backslash.
+spec fn is_one_word(word: [u8]) -> Bool {
+  every at, byte in word {
+    not separates(byte) or byte is '(' | ')' and at > 0 and word[at - 1] == '\\'
+  }
+}
+
+spec fn ends_word(text: Str, at: Int) -> Bool {
+  at == text.size or 0 <= at < text.size and separates(text[at])
+}
+
 spec fn Token.end(self) -> Int { @start + @text.size }
 
 // The tokens are in order, and up to `end` there's nothing but separators around them.
@@ -208,9 +258,10 @@ spec fn end_of_first(tokens: [Token], count: Int) -> Int {
 }
 
 // This lists the separators again, so that a slip in `is_separator` can't drop a word unnoticed.
+spec fn separates(byte: u8) -> Bool { byte <= ' ' or `()[];,"`.bytes.has(byte) }
+
 spec fn is_gap(text: Str, from: Int, to: Int) -> Bool {
-  0 <= from <= to <= text.size
-    and every at in from..to { text[at] <= ' ' or `()[];,"`.bytes.has(text[at]) }
+  0 <= from <= to <= text.size and every at in from..to { separates(text[at]) }
 }
 
 spec fn starts_word(text: Str, at: Size) -> Bool {

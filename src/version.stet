@@ -8,6 +8,9 @@ const word_ends = ascii_set_where(byte => not byte.is_letter())
 // A version such as "120.0.6099", "10_15_7" or "4.0b2". It prints as it was written, but compares
 // by value, so "1.0" equals "1".
 pub type Version { spelling: Text, parts: List<Part> }
+  claim pieces_of(@parts) == pieces_in(@spelling.bytes)
+
+pub spec fn Version.written(self) -> [u8] { @spelling.bytes }
 
 Version is Equal {
   fn equals(self, other: Version) -> Bool { @parts == other.parts }
@@ -24,7 +27,7 @@ type WholeNumber { digits: List<u8> }
 type Part = word(List<u8>) | number(WholeNumber)
 
 pub fn Version.new(text: Str) -> Version {
-  claim pieces_of(result.parts) == pieces_in(text.bytes)
+  claim result.written() == text.bytes
 
   has_v_prefix = text.bytes is ['v' | 'V', '0'..='9', ..]
   Version { spelling: text, parts: parts_of(text.bytes, if has_v_prefix { 1 } else { 0 }) }
