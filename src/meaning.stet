@@ -89,6 +89,8 @@ pub spec fn reads_version(rule: Rule, tokens: [Token], at: Int) -> Bool {
 pub type Role = evidence | version
 
 pub spec fn uses_token(rule: Rule, tokens: [Token], role: Role, at: Int) -> Bool {
+  claim if result { 0 <= at < tokens.size }
+
   match role {
     :evidence => relies_on(rule, tokens, at)
     :version => reads_version(rule, tokens, at)

@@ -126,6 +126,16 @@ pub fn RuleSet.matches(self, index: TokenIndex) -> List<Identity> {
     picked_is_used(support.versions, question, name, :version, index.tokens.size)
   }
 
+  prove every name, support in supports { support.is_within(index.tokens) } by {
+    prove every at in support.evidence {
+      records(supports, name, :evidence, at) and question.supports(name, :evidence, at)
+    }
+
+    prove every at in support.versions {
+      records(supports, name, :version, at) and question.supports(name, :version, at)
+    }
+  }
+
   identities = supports.map((name, support) => support.identity(name, index.tokens))
   prove every identity in identities { question.yields(identity) }
   prove every name: Text { is_named(identities, name) == supports.has(name) }
@@ -353,6 +363,7 @@ fn Support.add_versions(edit self, occurrences: [Occurrence]) {
 }
 
 fn Support.identity(self, name: Str, tokens: [Token]) -> Identity {
+  proved require @is_within(tokens)
   claim result.name == name
   claim identical(result.evidence, picked(@evidence, tokens, tokens.size))
   claim is_highest(result.version, picked(@versions, tokens, tokens.size))
@@ -365,11 +376,11 @@ fn Support.identity(self, name: Str, tokens: [Token]) -> Identity {
 }
 
 fn tokens_at(positions: Set<Size>, tokens: [Token]) -> List<Token> {
+  proved require every at in positions { at < tokens.size }
   claim identical(result, picked(positions, tokens, tokens.size))
 
   in_order = positions.keys().sorted()
-  found =
-    in_order.map(at => tokens.get(at) else panic("a match is among the tokens that were searched"))
+  found = in_order.map(at => tokens[at])
   proof picked_in_order(positions, tokens, tokens.size, in_order, found)
   found
 }

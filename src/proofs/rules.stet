@@ -42,6 +42,10 @@ spec fn Support.of(self, role: Role) -> Set<Size> {
   }
 }
 
+spec fn Support.is_within(self, tokens: [Token]) -> Bool {
+  (every at in @evidence { at < tokens.size }) and every at in @versions { at < tokens.size }
+}
+
 spec fn records(supports: Map<Text, Support>, name: Str, role: Role, at: Size) -> Bool {
   supports.get(name) is some(support) and support.of(role).has(at)
 }
