@@ -1,7 +1,7 @@
 // Laws about building a table and then using it. This file is only here for its proofs.
 import ./src/meaning { ask, is_valid_table }
 import ./src/proofs/order { answer_ignores_order, have_same_items, validity_ignores_order }
-import ./src/ranking { Imitation, is_named }
+import ./src/ranking { Imitation, is_imitated, is_named }
 import ./src/rules { Kind, Rule }
 import ./src/tables { Report, Table, matches_in }
 
@@ -28,6 +28,7 @@ pub fn no_match_is_lost_or_made_up(
 ) -> Report {
   spec question = ask(rules, kind, text)
 
+  claim succeeds == is_valid_table(rules, imitations)
   claim if succeeds {
     every name: Text {
       is_named(matches_in(result.of(kind)), name) == question.matches(name)
@@ -45,6 +46,7 @@ pub fn no_match_is_lost_or_made_up(
 
 // Wherever a table lists an imitation, the original is never named while its imitator matches.
 pub fn an_imitator_always_wins(rules: [Rule], imitations: [Imitation], text: Str) -> Report {
+  claim succeeds == is_valid_table(rules, imitations)
   claim if succeeds {
     every imitation in imitations {
       if is_named(matches_in(result.of(imitation.kind)), imitation.name) {
@@ -64,6 +66,26 @@ pub fn an_imitator_always_wins(rules: [Rule], imitations: [Imitation], text: Str
   Table(rules, imitations).identify(text)
 }
 
+// A match that nothing is said to imitate is always named, whatever else matches. This doesn't
+// rely on how meaning.stet defines a chain of imitations.
+pub fn an_unranked_match_is_named(
+  rules: [Rule],
+  imitations: [Imitation],
+  text: Str,
+  kind: Kind,
+) -> Report {
+  claim succeeds == is_valid_table(rules, imitations)
+  claim if succeeds {
+    every name: Text {
+      if ask(rules, kind, text).matches(name) and not is_imitated(imitations, kind, name) {
+        is_named(result.of(kind).best, name)
+      }
+    }
+  }
+
+  Table(rules, imitations).identify(text)
+}
+
 // Two tables that list the same things are both refused, or give the very same report.
 pub fn order_never_matters(
   rules: [Rule],
@@ -75,6 +97,7 @@ pub fn order_never_matters(
   spec is_reordered =
     have_same_items(rules, reordered_rules) and have_same_items(imitations, reordered_imitations)
 
+  claim (result.0 is not none) == is_valid_table(rules, imitations)
   claim if is_reordered { identical(result.0, result.1) } by {
     validity_ignores_order(rules, imitations, reordered_rules, reordered_imitations)
     if result.0 is some(a) and result.1 is some(b) {

@@ -44,8 +44,21 @@ pub spec fn Ranking.is_part_of(self, other: Ranking) -> Bool {
   }
 }
 
+pub spec fn Ranking.has_only_listed_losers(self, kind: Kind, imitations: [Imitation]) -> Bool {
+  every a: Text {
+    every b: Text {
+      if @outranks(a, b) { is_imitated(imitations, kind, b) }
+    }
+  }
+}
+
+pub spec fn is_imitated(imitations: [Imitation], kind: Kind, name: Str) -> Bool {
+  any imitation in imitations { imitation.kind == kind and imitation.imitates == name }
+}
+
 pub fn Ranking.new(kind: Kind, imitations: [Imitation]) -> Ranking fails CircularImitation {
   claim if succeeds { result.honors(kind, imitations) }
+  claim if succeeds { result.has_only_listed_losers(kind, imitations) }
 
   // It only fails if no ranking could honor the table, and it ranks no pair that it doesn't have
   // to.
@@ -56,6 +69,7 @@ pub fn Ranking.new(kind: Kind, imitations: [Imitation]) -> Ranking fails Circula
   var ranking = Ranking { imitated: Map() }
   for at, imitation in imitations {
     invariant ranking.honors(kind, imitations[..at])
+    invariant ranking.has_only_listed_losers(kind, imitations)
     invariant every other: Ranking {
       if other.honors(kind, imitations) { ranking.is_part_of(other) }
     }

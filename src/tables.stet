@@ -19,6 +19,7 @@ pub type Table {
   claim @platforms.is_built_from(:platform, @rules, @imitations)
 
 type Section { rule_set: RuleSet, order: Ranking, imitations: ProofOnly<List<Imitation>> }
+  claim @order.has_only_listed_losers(@rule_set.kind, @imitations)
   claim every a: Text {
     every b: Text {
       @order.outranks(a, b) == imitates(@imitations, @rule_set.kind, a, b)
@@ -28,6 +29,11 @@ type Section { rule_set: RuleSet, order: Ranking, imitations: ProofOnly<List<Imi
 pub data Report { client: Finding, engine: Finding, platform: Finding }
 
 pub fn Report.of(self, kind: Kind) -> read Finding {
+  // The other claims read a report through this method, and callers may read its fields.
+  claim if kind == :client { identical(result, @client) }
+  claim if kind == :engine { identical(result, @engine) }
+  claim if kind == :platform { identical(result, @platform) }
+
   match kind {
     :client => @client
     :engine => @engine
