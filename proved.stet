@@ -99,6 +99,7 @@ pub fn order_never_matters(
 
   claim (result.0 is not none) == is_valid_table(rules, imitations)
   claim if is_reordered { identical(result.0, result.1) } by {
+    // Either both tables are accepted, or neither is.
     validity_ignores_order(rules, imitations, reordered_rules, reordered_imitations)
     if result.0 is some(a) and result.1 is some(b) {
       prove every kind: Kind { identical(a.of(kind), b.of(kind)) } by {
@@ -111,10 +112,6 @@ pub fn order_never_matters(
           b.of(kind),
         )
       }
-
-      prove identical(a.of(:client), b.of(:client))
-        and identical(a.of(:engine), b.of(:engine))
-        and identical(a.of(:platform), b.of(:platform))
     }
   }
 

@@ -56,11 +56,6 @@ pub fn Pattern.parse(text: Str) -> Pattern? {
 // The name that it begins with, in lower case.
 pub fn Pattern.first_name(self) -> Str { @words[0].name }
 
-pub proof fn first_name_is_indexed(pattern: Pattern, index: TokenIndex, first: Int) {
-  require occurs_at(pattern.source, index.tokens, first)
-  claim index.positions.has(pattern.first_name())
-}
-
 // The positions of the first and last tokens that a pattern matched.
 pub data Occurrence { first: Size, last: Size }
 

@@ -69,7 +69,6 @@ pub fn Ranking.new(kind: Kind, imitations: [Imitation]) -> Ranking fails Circula
   var ranking = Ranking { imitated: Map() }
   for at, imitation in imitations {
     invariant ranking.honors(kind, imitations[..at])
-    invariant ranking.has_only_listed_losers(kind, imitations)
     invariant every other: Ranking {
       if other.honors(kind, imitations) { ranking.is_part_of(other) }
     }

@@ -2,8 +2,9 @@
 part proofs/rules
 
 import ./meaning {
-  Question, Role, is_sorted_by_name, uses_token, covers, is_highest, is_hit, is_in_range,
-  is_valid_rule, occurs, occurs_at, reads_version, relies_on, rule_matches, tokens_of, version_of,
+  Question, Role, covers, is_highest, is_hit, is_in_range, is_sorted_by_name, is_valid_rule,
+  last_of, occurs, occurs_at, reads_version, relies_on, rule_matches, tokens_of, uses_token,
+  version_of,
 }
 import ./patterns { Occurrence, Pattern, TokenIndex }
 import ./ranking { is_named }
@@ -76,7 +77,6 @@ pub fn RuleSet.new(kind: Kind, rules: [Rule]) -> RuleSet fails BadRule {
 
   var matchers = Map<Text, List<Matcher>>()
   for at, rule in rules {
-    invariant holds_only(matchers, kind, rules)
     invariant every done in rules[..at] {
       if done.kind == kind { holds(matchers, done) }
     }
@@ -157,7 +157,6 @@ fn RuleSet.supports_in(self, index: TokenIndex) -> Map<Text, Support> {
 
   var supports = Map<Text, Support>()
   for first_name, _ in index.positions {
-    invariant adds_nothing(supports, question)
     invariant every done, filed in @matchers {
       if index.positions.has(done) and not _rest.has(done) {
         every matcher in filed { includes(supports, matcher.rule, index.tokens) }
@@ -281,7 +280,7 @@ fn Matcher.support_in(self, index: TokenIndex) -> Support? {
 
   hits = @token.find_all(index).filter(hit => @allows(index.tokens[hit.last]))
   prove every hit in hits {
-    is_hit(@rule, tokens, hit.first) and hit.last == meaning.last_of(@rule.token, hit.first)
+    is_hit(@rule, tokens, hit.first) and hit.last == last_of(@rule.token, hit.first)
   }
 
   prove every first in 0..tokens.size {
@@ -314,10 +313,17 @@ fn Matcher.support_in(self, index: TokenIndex) -> Support? {
   }
 
   match @version {
-    :own => support.add_versions(hits)
+    :own => {
+      // Without this step, the prover needs a long search.
+      prove every at: Size { ends_at(hits, at) == reads_version(@rule, tokens, at) }
+      support.add_versions(hits)
+    }
     :from(pattern) => {
       sources = pattern.find_all(index)
       prove every at: Size { is_inside(sources, at) == covers(pattern.source, tokens, at) }
+
+      // A version is read from the last token of each occurrence.
+      prove every at: Size { ends_at(sources, at) == reads_version(@rule, tokens, at) }
       support.add_evidence(sources)
       support.add_versions(sources)
     }
@@ -354,7 +360,7 @@ fn Support.add_evidence(edit self, occurrences: [Occurrence]) {
 
 fn Support.add_versions(edit self, occurrences: [Occurrence]) {
   claim every at: Size {
-    @versions.has(at) == ((old @versions).has(at) or any found in occurrences { found.last == at })
+    @versions.has(at) == ((old @versions).has(at) or ends_at(occurrences, at))
   }
 
   claim identical(@evidence, old @evidence)
@@ -395,7 +401,6 @@ fn highest_version(tokens: [Token]) -> Version? {
 
     version = token.version else continue
     if highest is some(other) and other.is_at_least(version) { continue }
-    proof order_is_total(version, version, version)
     prove every earlier in tokens[..at] {
       if earlier.version is some(low) { low.is_before(version) and not version.is_before(low) }
     } by {

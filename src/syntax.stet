@@ -175,8 +175,6 @@ fn word_end(text: Str, start: Size) -> Size {
 
   var at = start
   while text.get(at) is some(byte) and not is_separator(byte) {
-    invariant start <= at <= text.size and is_one_word(text.bytes[start..at])
-
     is_escape = byte == '\\' and text.get(at + 1) is some('(' | ')' | '\\')
     at += if is_escape { 2 } else { 1 }
   }

@@ -1,6 +1,6 @@
 // The caller's table, and the answer that it gives for a string.
 import ./findings { Finding }
-import ./meaning { Question, ask, has_rules_for, imitates, is_valid_table, is_sorted_by_name }
+import ./meaning { ask, has_rules_for, imitates, is_sorted_by_name, is_valid_table }
 import ./patterns { TokenIndex }
 import ./ranking { CircularImitation, Imitation, Ranking, is_named }
 import ./rules { BadRule, Identity, Kind, Rule, RuleSet }

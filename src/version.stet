@@ -68,8 +68,6 @@ pub proof fn numbers_compare_by_value(a: Text, b: Text, start: Int, a_end: Int, 
   require value(a.bytes[start..a_end]) < value(b.bytes[start..b_end])
   claim Version(a).is_before(Version(b))
 
-  prove prefix_size(a.bytes) == prefix_size(b.bytes) <= start
-
   smaller_number_precedes(a.bytes, a_end, b.bytes, b_end, start, prefix_size(a.bytes), [])
 }
 

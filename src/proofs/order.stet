@@ -26,10 +26,6 @@ pub proof fn validity_ignores_order(
 ) {
   require have_same_items(rules_a, rules_b), have_same_items(a, b)
   claim is_valid_table(rules_a, a) == is_valid_table(rules_b, b)
-
-  prove every kind: Kind {
-    every order: Ranking { order.honors(kind, a) == order.honors(kind, b) }
-  }
 }
 
 pub proof fn answer_ignores_order(
@@ -55,10 +51,6 @@ pub proof fn answer_ignores_order(
     }
   }
 
-  prove every name: Text {
-    a.is_beaten(imitations_a, name) == b.is_beaten(imitations_b, name)
-  }
-
   identities_agree(a, finding_a.best, b, finding_b.best)
   identities_agree(
     a,
@@ -67,7 +59,6 @@ pub proof fn answer_ignores_order(
     finding_b.set_aside.map(entry => entry.identity),
   )
   prove every at, entry in finding_a.set_aside { identical(entry, finding_b.set_aside[at]) } by {
-    prove identical(entry.identity, finding_b.set_aside[at].identity)
     names_agree(entry.imitated_by, finding_b.set_aside[at].imitated_by)
   }
 }
@@ -88,21 +79,15 @@ proof fn identities_agree(a: Question, xs: [Identity], b: Question, ys: [Identit
     }
   } by {
     same_tokens_are_used(a, b, x.name, :evidence, a.tokens.size)
-    same_tokens_are_used(a, b, x.name, :version, a.tokens.size)
-    one_is_highest(x.version, y.version, a.used_by(x.name, :version, a.tokens.size))
   }
 
   prove every x in xs { is_named(ys, x.name) }
   prove every y in ys { is_named(xs, y.name) }
-
-  same_members_sorted(xs, ys, (x, y) => x.name < y.name)
 }
 
 proof fn names_agree(xs: [Text], ys: [Text]) {
   require is_ascending(xs), is_ascending(ys), every name: Text { xs.has(name) == ys.has(name) }
   claim identical(xs, ys)
-
-  same_members_sorted(xs, ys, (x, y) => x < y)
 }
 
 proof fn same_tokens_are_used(a: Question, b: Question, name: Str, role: Role, end: Int) {
@@ -110,9 +95,4 @@ proof fn same_tokens_are_used(a: Question, b: Question, name: Str, role: Role, e
   claim identical(a.used_by(name, role, end), b.used_by(name, role, end))
 
   if end > 0 { same_tokens_are_used(a, b, name, role, end - 1) }
-}
-
-proof fn one_is_highest(a: Version?, b: Version?, tokens: [Token]) {
-  require is_highest(a, tokens), is_highest(b, tokens)
-  claim identical(a, b)
 }

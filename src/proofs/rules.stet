@@ -23,16 +23,14 @@ proof fn only_indexed_rules_match(matcher: Matcher, index: TokenIndex) {
   claim if rule_matches(matcher.rule, index.tokens) {
     index.positions.has(matcher.token.first_name())
   }
-
-  prove every first in 0..index.tokens.size {
-    if is_hit(matcher.rule, index.tokens, first) { index.positions.has(matcher.token.first_name()) }
-  } by {
-    patterns.first_name_is_indexed(matcher.token, index, first)
-  }
 }
 
 spec fn is_inside(occurrences: [Occurrence], at: Int) -> Bool {
   any found in occurrences { found.first <= at <= found.last }
+}
+
+spec fn ends_at(occurrences: [Occurrence], at: Int) -> Bool {
+  any found in occurrences { found.last == at }
 }
 
 spec fn Support.of(self, role: Role) -> Set<Size> {

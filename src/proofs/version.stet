@@ -81,8 +81,6 @@ proof fn punctuation_is_skipped(text: [u8], from: Int, to: Int, done: [Piece]) {
   require 0 <= from <= to <= text.size, every at in from..to { class_of(text[at]) is :other }
   require to == text.size or class_of(text[to]) is not :other
   claim read_on(text, from, done) == read_on(text, to, done)
-
-  if from < to { only_one_run(text, from, to) }
 }
 
 // The first piece that differs decides.
@@ -109,8 +107,6 @@ proof fn first_difference_decides(a: [Part], b: [Part], at: Int) {
   require 0 <= at <= min(a.size, b.size), a[..at] == b[..at]
   require at == min(a.size, b.size) or a[at] != b[at]
   claim precedes(pieces_of(a), pieces_of(b)) == is_lower(pieces_of(a).get(at), pieces_of(b).get(at))
-
-  prove pieces_of(a)[..at] == pieces_of(b)[..at]
 
   if at < min(a.size, b.size) { pieces_tell_parts_apart(a[at], b[at]) }
 }
@@ -153,22 +149,16 @@ proof fn smaller_number_precedes(
 
   if at < start {
     end = run_end(a, at)
-    prove end <= start
-    only_one_run(b, at, end)
-    prove a[at..end] == b[at..end]
     smaller_number_precedes(a, a_end, b, b_end, start, end, with_run(done, a[at..end]))
     return
   }
 
-  only_one_run(a, start, a_end)
-  only_one_run(b, start, b_end)
   lower = done + [Piece.number(value(a[start..a_end]))]
   higher = done + [Piece.number(value(b[start..b_end]))]
   what_is_read_stays(a, a_end, lower)
   what_is_read_stays(b, b_end, higher)
   ours = read_on(a, a_end, lower)
   theirs = read_on(b, b_end, higher)
-  prove higher.is_prefix_of(theirs)
   difference = if lower.is_prefix_of(ours) { done.size } else { without_end_zeros(lower).size }
   prove ours[..difference] == theirs[..difference]
     and is_lower(ours.get(difference), theirs.get(difference))
