@@ -32,10 +32,12 @@ test "an empty table names nothing" (text: Text, kind: Kind) {
   expect Table([], []).identify(text).of(kind) == Finding { best: [], set_aside: [] }
 }
 
-fn refusal(imitation: Imitation) -> Text {
-  _ = Table(some_rules, [edge_imitates_chrome, imitation]) catch e { return "{e}" }
+fn reason(rules: [Rule], imitations: [Imitation]) -> Text {
+  _ = Table(rules, imitations) catch e { return "{e}" }
   "accepted"
 }
+
+fn refusal(imitation: Imitation) -> Text { reason(some_rules, [edge_imitates_chrome, imitation]) }
 
 test "a table with a bad imitation is refused, with the reason" {
   expect refusal(Imitation { kind: :client, name: "Egde", imitates: "Chrome" })
@@ -44,4 +46,20 @@ test "a table with a bad imitation is refused, with the reason" {
     == `an imitation names the client "Blink", which has no rule`
   expect refusal(Imitation { kind: :client, name: "Chrome", imitates: "Edge" })
     == `the client "Chrome" imitates itself by imitating "Edge"`
+}
+
+test "a refusal names what's at fault, in any kind and wherever it's listed" {
+  kind = each(Kind.all)
+  good = [Rule { kind, name: "A", token: "a" }, Rule { kind, name: "B", token: "b" }]
+  bad = Rule { kind, name: "C", token: ";" }
+  var rules = copy good[..]
+  rules.insert(each(0..3), bad)
+  expect reason(rules, []) == "a rule for the {kind} \"C\" has a blank token"
+
+  link = Imitation { kind, name: "A", imitates: "B" }
+  unknown = each(Imitation { ..link, name: "a" }, Imitation { ..link, imitates: "a" })
+  expect reason(good, [link, unknown]) == "an imitation names the {kind} \"a\", which has no rule"
+  expect reason(good, [link, Imitation { kind, name: "B", imitates: "A" }, link])
+    == "the {kind} \"B\" imitates itself by imitating \"A\""
+  expect reason(good, [link, link]) == "accepted"
 }
