@@ -4,6 +4,7 @@
 - **Does imitation carry through a client that didn't match?** We say yes. If Edge imitates Chrome and Chrome imitates Safari, then Edge wins over Safari even in a string with no Chrome token.
 - **What if clients imitate each other?** They can't each win over the other, so a table with such a circle is refused.
 - **Does "best-supported" mean that more tokens win?** We say no, since matches that the table doesn't rank are to be reported together. Only imitation sets a match aside.
+- **Should a rule be refused if its token's own version is outside its range,** as in `token: "App/1", at_least: "2"`? We accept it, and it never matches. A range is only refused if `at_least` isn't before `below`.
 
 ## Rules that must always hold
 1. A client that imitates another wins over it when both match. So does an engine or a platform.

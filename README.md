@@ -65,16 +65,29 @@ demo/browsers.stet is a table to start from. Build the demo with `stet build dem
 It takes about 8 µs for an ordinary string. The package limits neither length nor nesting, and a hostile string can take about 250 times its size in memory, so keep your server's limit on headers.
 
 ## What's proved, and what's tested
-Proved, for every string and every table that's accepted:
-- If the table lists an imitation and the imitator is among the matches, the original is never among the best (proved.stet).
-- Each match that was found is either among the best or set aside. It's set aside exactly when another match imitates it, directly or through a chain, so unranked matches stay together, in any order of the imitations. If anything matched, something is among the best.
-- The text of each token of evidence is in the string, at the offset that it gives.
-- Parsing drops nothing but separators, and keeps the tokens in order.
-- Where two versions first differ in a number, the smaller whole number comes first, however many digits it has.
-- Every call ends, and no index or sum in this package goes out of range. One lookup, of a matched token by its position, is checked at run time instead.
+**Proved of the answer,** for any rules, imitations and string. The laws are in proved.stet, and src/meaning.stet defines their terms.
+- No match is lost or made up. An identity is in the answer exactly when one of its rules matches, with its `also` and its range. If anything of a kind matched, something of that kind is among the best.
+- An imitator wins. A match is set aside exactly when another match imitates it, directly or through a chain, and `imitated_by` lists just those. All other matches are among the best, together.
+- An identity's evidence is just the tokens that its matching rules use, in the string's order. Its version is the highest that they read, and of equal ones the first.
+- Every list of names is sorted by bytes, with no repeats.
+- Reordering or repeating rules and imitations changes neither the report nor whether the table is accepted.
+- A table is accepted unless it has a blank name, a blank token, a range whose `at_least` isn't before its `below`, an imitation of or by a name with no rule, or a circle.
 
-Only tested:
-- Which rules match, with what evidence and version, and that the order of the rules doesn't matter. These are compared with a plain model, and tried on real browsers' strings.
-- How comments nest, how a token splits into a name and a version, and how a version splits into parts.
-- The order of versions that differ in a word, or where one has nothing left but zeros.
-- That bad rules and unknown names are refused, and good ones accepted.
+These proofs begin at the tokens that `parse` finds in the string and in the rules. They trust it for all that the next list doesn't cover.
+
+**Proved of parsing,** for any string:
+- Each token's text is in the string, at the offset that it gives. The tokens are in order, and there's nothing but separators around them.
+- A token ends at a separator or at the string's end. Its text is its name and its version, if it has one, with nothing else but a `/` or `:` after the name, and spaces. Neither holds a separator, except for a parenthesis after a backslash.
+
+**Proved of versions,** for any text:
+- They're split and ordered by the rules in NOTES.md, which src/proofs/version.stet restates.
+- If two are written alike up to a number, the smaller whole number comes first, however many digits it has and whatever follows.
+- They fall into one order, and two are `==` exactly when neither is before the other.
+
+It's also proved that every call ends, and that no index or sum in this package goes out of range. All of the proofs assume that memory doesn't run out, and none is about time or memory used.
+
+**Only tested:**
+- Which `/` or `:` begins a version, when a word is taken as the version of the word before it, which backslashes escape, and which tokens continue a phrase. These are compared with a plain model, on every short string of some chosen characters and on generated ones (tests/parsing.tests).
+- Comments, with their nesting, remarks and products, and `products()`.
+- What a refusal says, and which rule or imitation it names. If a table has several mistakes, that may depend on its order.
+- That the demo's table identifies real browsers, and that hostile strings of a megabyte take under 30 seconds (test/demo.sh).
