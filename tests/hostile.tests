@@ -23,3 +23,21 @@ test "a header of 8 KB that claims to be a hundred of Chrome's imitators fits in
   text = app_tokens(100) + each("Chrome ".repeat(1000), "Chrome/1" + "a1".repeat(3500))
   expect count_clients(apps(100, client("Chrome")), text, tasks.Limits { memory: 8 << 20 }) == 100
 }
+
+// README.md's limit on memory.
+fn memory_allowed(text: Str, matches: Int) -> Int { text.size * (250 + 10 * matches) }
+
+test "whatever a string repeats, its memory is within the limit" {
+  rule = each(
+    client("c"),
+    Rule { ..client("app0"), also: ["c"] },
+    Rule { ..client("app0"), version: :from("c") },
+  )
+
+  pieces = ["", "c", "1", ".", " ", "/", "("]
+  filler = each(pieces) + each(pieces)
+  count = each(1, 30)
+  text = app_tokens(count) + "c c/1" + filler.repeat(500) + " ".repeat(1000 - 500 * filler.size)
+  limits = tasks.Limits { memory: memory_allowed(text, count) }
+  expect count_clients(apps(count, rule), text, limits) == count
+}
