@@ -7,13 +7,14 @@ const word_ends = ascii_set_where(byte => not byte.is_letter())
 
 // A version such as "120.0.6099", "10_15_7" or "4.0b2". It prints as it was written, but compares
 // by value, so "1.0" equals "1".
-pub type Version { spelling: Text, parts: List<Part> }
+pub type Version { spelling: Text, key: List<u8>, parts: ProofOnly<List<Part>> }
   claim pieces_of(@parts) == pieces_in(@spelling.bytes)
+  claim @key == key_of(@parts)
 
 pub spec fn Version.written(self) -> [u8] { @spelling.bytes }
 
 Version is Equal {
-  fn equals(self, other: Version) -> Bool { @parts == other.parts }
+  fn equals(self, other: Version) -> Bool { @key == other.key }
 }
 
 Version is Shown {
@@ -24,13 +25,17 @@ Version is Shown {
 type WholeNumber { digits: List<u8> }
   claim are_digits(@digits) and @digits.first() != '0'
 
-type Part = word(List<u8>) | number(WholeNumber)
+type Word { letters: List<u8> }
+  claim every letter in @letters { letter >= 'A' }
+
+type Part = word(Word) | number(WholeNumber)
 
 pub fn Version.new(text: Str) -> Version {
   claim result.written() == text.bytes
 
   has_v_prefix = text.bytes is ['v' | 'V', '0'..='9', ..]
-  Version { spelling: text, parts: parts_of(text.bytes, if has_v_prefix { 1 } else { 0 }) }
+  parts = parts_of(text.bytes, if has_v_prefix { 1 } else { 0 })
+  Version { spelling: text, key: sort_key(parts), parts: proof_only(parts) }
 }
 
 // The first part that differs decides. If one version ends there, a number makes the other later
@@ -46,16 +51,8 @@ pub fn Version.is_before(self, other: Version) -> Bool {
     }
   }
 
-  at = @parts.common_prefix(other.parts).size
-  proof first_difference_decides(@parts, other.parts, at)
-  our_part: read Part? = @parts.get(at)
-  their_part: read Part? = other.parts.get(at)
-  match (our_part, their_part) {
-    (some(:number(ours)), some(:number(theirs))) => ours.is_below(theirs)
-    (some(:word(ours)), some(:word(theirs))) => ours.less(theirs)
-    (some(:word(_)), _) | (_, some(:number(_))) => true
-    else => false
-  }
+  proof keys_sort_as_parts_do(@parts, other.parts)
+  @key.less(other.key)
 }
 
 pub fn Version.is_at_least(self, other: Version) -> Bool { not @is_before(other) }
@@ -98,7 +95,7 @@ fn parts_of(bytes: [u8], from: Size) -> List<Part> {
     } else {
       at += bytes[at..].find_in_or_end(word_ends)
       drop_trailing_zeros(edit parts)
-      parts.push(:word(bytes[start..at].lower_ascii()))
+      parts.push(:word(Word { letters: bytes[start..at].lower_ascii() }))
     }
 
     proof only_one_run(bytes, start, at)
@@ -135,12 +132,36 @@ fn WholeNumber.new(digits: [u8]) -> WholeNumber {
   WholeNumber { digits: digits[zeros..] }
 }
 
-fn WholeNumber.is_below(self, other: WholeNumber) -> Bool {
-  claim result == (value(@digits) < value(other.digits))
+// The marks in a key. They sort in this order, and before every letter.
+const word_mark: u8 = 1
+const end_mark: u8 = 2
+const number_mark: u8 = 3
+const length_mark: u8 = 4  // One for each digit goes before a number, so a longer one sorts later.
 
-  proof digits_sort_by_value(@digits, other.digits)
-  if @digits.size != other.digits.size { return @digits.size < other.digits.size }
-  @digits.less(other.digits)
+// Bytes that sort as the version does. Each identity gets a copy of its version, and a list of
+// parts would be some forty times the size of its text.
+fn sort_key(parts: [Part]) -> List<u8> {
+  claim result == key_of(parts)
+
+  var key = List<u8>()
+  for at, part in parts {
+    invariant key + key_of(parts[at..]) == key_of(parts)
+
+    match part {
+      :word(word) => {
+        key.push(word_mark)
+        key.extend(word.letters)
+      }
+      :number(number) => {
+        key.grow_by(number.digits.size, length_mark)
+        key.push(number_mark)
+        key.extend(number.digits)
+      }
+    }
+  }
+
+  key.push(end_mark)
+  key
 }
 
 spec fn value(digits: [u8]) -> Int { value_of_digits(digits, 10) }

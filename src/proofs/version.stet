@@ -65,7 +65,7 @@ spec fn without_end_zeros(pieces: [Piece]) -> [Piece] {
 
 spec fn piece_of(part: Part) -> Piece {
   match part {
-    :word(letters) => :word(letters)
+    :word(word) => :word(word.letters)
     :number(number) => :number(value(number.digits))
   }
 }
@@ -103,12 +103,73 @@ proof fn pieces_tell_parts_apart(a: Part, b: Part) {
   if a is :number(x) and b is :number(y) { digits_sort_by_value(x.digits, y.digits) }
 }
 
-proof fn first_difference_decides(a: [Part], b: [Part], at: Int) {
-  require 0 <= at <= min(a.size, b.size), a[..at] == b[..at]
-  require at == min(a.size, b.size) or a[at] != b[at]
-  claim precedes(pieces_of(a), pieces_of(b)) == is_lower(pieces_of(a).get(at), pieces_of(b).get(at))
+spec fn key_of(parts: [Part]) -> [u8] {
+  claim result.size > 0 and result[0] <= length_mark
 
-  if at < min(a.size, b.size) { pieces_tell_parts_apart(a[at], b[at]) }
+  first = parts.first() else return [end_mark]
+  key_of_part(first) + key_of(parts[1..])
+}
+
+spec fn key_of_part(part: Part) -> [u8] {
+  match part {
+    :word(word) => [word_mark] + word.letters
+    :number(number) => number.digits.map(_ => length_mark) + [number_mark] + number.digits
+  }
+}
+
+proof fn keys_sort_as_parts_do(a: [Part], b: [Part]) {
+  claim key_of(a).less(key_of(b)) == precedes(pieces_of(a), pieces_of(b))
+
+  if a.size > 0 and b.size > 0 and a[0] == b[0] {
+    keys_sort_as_parts_do(a[1..], b[1..])
+    less_past(key_of(a), key_of(b), key_of_part(a[0]).size)
+    equal_pieces_are_skipped(pieces_of(a), pieces_of(b))
+    return
+  }
+
+  if a.size > 0 and b.size > 0 { pieces_tell_parts_apart(a[0], b[0]) }
+  prove key_of(a).less(key_of(b)) == is_lower(pieces_of(a).first(), pieces_of(b).first()) by {
+    if a.first() is some(:word(x)) and b.first() is some(:word(y)) {
+      marks_end_words(x.letters, key_of(a[1..]), y.letters, key_of(b[1..]))
+      less_past(key_of(a), key_of(b), 1)
+    }
+
+    if a.first() is some(:number(x)) and b.first() is some(:number(y)) {
+      numbers_sort_by_value(x, key_of(a[1..]), y, key_of(b[1..]))
+    }
+  }
+}
+
+proof fn equal_pieces_are_skipped(a: [Piece], b: [Piece]) {
+  require a.size > 0, b.size > 0, a[0] == b[0]
+  claim precedes(a, b) == precedes(a[1..], b[1..])
+}
+
+proof fn marks_end_words(a: [u8], after_a: [u8], b: [u8], after_b: [u8]) {
+  require a != b, every letter in a { letter >= 'A' }, every letter in b { letter >= 'A' }
+  require after_a.size > 0, after_a[0] < 'A', after_b.size > 0, after_b[0] < 'A'
+  claim (a + after_a).less(b + after_b) == a.less(b)
+
+  if a.size > 0 and b.size > 0 and a[0] == b[0] {
+    marks_end_words(a[1..], after_a, b[1..], after_b)
+  }
+}
+
+proof fn numbers_sort_by_value(a: WholeNumber, after_a: [u8], b: WholeNumber, after_b: [u8]) {
+  spec ours = key_of_part(:number(a)) + after_a
+  spec theirs = key_of_part(:number(b)) + after_b
+
+  require a.digits != b.digits
+
+  claim ours.less(theirs) == (value(a.digits) < value(b.digits))
+
+  digits_sort_by_value(a.digits, b.digits)
+  size = min(a.digits.size, b.digits.size)
+  less_past(ours, theirs, size)
+  if a.digits.size == b.digits.size {
+    less_past(ours, theirs, size + 1)
+    less_before(a.digits + after_a, b.digits + after_b, size)
+  }
 }
 
 // Whether these are all the digits of one number.
