@@ -1,24 +1,27 @@
 // What the caller's rules mean, for the claims to refer to. None of this runs, and none of it uses
 // the code that matches rules, so that one slip can't change both.
 import ./findings { Finding }
+import ./patterns { SharedToken }
 import ./ranking { Imitation, Ranking, is_named }
 import ./rules { Identity, Kind, Rule }
 import ./syntax { Token }
 import ./version { Version }
 
 // Only a text that's too large for any memory fails the test here, or the one in `version_of`.
-pub spec fn tokens_of(text: Str) -> [Token] {
+pub spec fn tokens_of(text: Str) -> [SharedToken] {
   opaque
 
   if text.size <= Size.max_items() and syntax.parse(text) returns _ {
-    syntax.parse(text).tokens
+    shared(syntax.parse(text).tokens)
   } else {
     []
   }
 }
 
+pub spec fn shared(tokens: [Token]) -> [SharedToken] { tokens.map(token => Frozen.of(token)) }
+
 // Whether a rule's token, such as "Mac OS X", is among a string's tokens at this position.
-pub spec fn occurs_at(pattern: Str, tokens: [Token], first: Int) -> Bool {
+pub spec fn occurs_at(pattern: Str, tokens: [SharedToken], first: Int) -> Bool {
   words = tokens_of(pattern)
   0 <= first < first + words.size <= tokens.size and every at, word in words {
     tokens[first + at].name.bytes.lower_ascii() == word.name.bytes.lower_ascii()
@@ -27,19 +30,19 @@ pub spec fn occurs_at(pattern: Str, tokens: [Token], first: Int) -> Bool {
   }
 }
 
-pub spec fn rule_matches(rule: Rule, tokens: [Token]) -> Bool {
+pub spec fn rule_matches(rule: Rule, tokens: [SharedToken]) -> Bool {
   opaque
 
   (any first in 0..tokens.size { is_hit(rule, tokens, first) })
     and every pattern in rule.also { occurs(pattern, tokens) }
 }
 
-pub spec fn occurs(pattern: Str, tokens: [Token]) -> Bool {
+pub spec fn occurs(pattern: Str, tokens: [SharedToken]) -> Bool {
   any first in 0..tokens.size { occurs_at(pattern, tokens, first) }
 }
 
 // Whether the rule's own token is here, with a version that's in its range.
-pub spec fn is_hit(rule: Rule, tokens: [Token], first: Int) -> Bool {
+pub spec fn is_hit(rule: Rule, tokens: [SharedToken], first: Int) -> Bool {
   occurs_at(rule.token, tokens, first)
     and is_in_range(rule, tokens[last_of(rule.token, first)].version)
 }
@@ -58,7 +61,7 @@ pub spec fn version_of(bound: Text?) -> Version? {
 }
 
 // Whether a rule that matches has the token at this position as evidence.
-pub spec fn relies_on(rule: Rule, tokens: [Token], at: Int) -> Bool {
+pub spec fn relies_on(rule: Rule, tokens: [SharedToken], at: Int) -> Bool {
   opaque
 
   (any first in 0..tokens.size {
@@ -68,14 +71,14 @@ pub spec fn relies_on(rule: Rule, tokens: [Token], at: Int) -> Bool {
     or rule.version is :from(pattern) and covers(pattern, tokens, at)
 }
 
-pub spec fn covers(pattern: Str, tokens: [Token], at: Int) -> Bool {
+pub spec fn covers(pattern: Str, tokens: [SharedToken], at: Int) -> Bool {
   any first in 0..tokens.size {
     occurs_at(pattern, tokens, first) and first <= at <= last_of(pattern, first)
   }
 }
 
 // Whether a rule that matches reads its identity's version at this position.
-pub spec fn reads_version(rule: Rule, tokens: [Token], at: Int) -> Bool {
+pub spec fn reads_version(rule: Rule, tokens: [SharedToken], at: Int) -> Bool {
   opaque
 
   match rule.version {
@@ -88,7 +91,7 @@ pub spec fn reads_version(rule: Rule, tokens: [Token], at: Int) -> Bool {
 // What an identity uses a token for.
 pub type Role = evidence | version
 
-pub spec fn uses_token(rule: Rule, tokens: [Token], role: Role, at: Int) -> Bool {
+pub spec fn uses_token(rule: Rule, tokens: [SharedToken], role: Role, at: Int) -> Bool {
   claim if result { 0 <= at < tokens.size }
 
   match role {
@@ -98,7 +101,7 @@ pub spec fn uses_token(rule: Rule, tokens: [Token], role: Role, at: Int) -> Bool
 }
 
 // A string's tokens, and the rules and the kind that it's asked about.
-pub spec data Question { rules: [Rule], kind: Kind, tokens: [Token] }
+pub spec data Question { rules: [Rule], kind: Kind, tokens: [SharedToken] }
 
 pub spec fn ask(rules: [Rule], kind: Kind, text: Str) -> Question {
   Question { rules, kind, tokens: tokens_of(text) }
@@ -120,7 +123,7 @@ pub spec fn Question.supports(self, name: Str, role: Role, at: Int) -> Bool {
 }
 
 // The tokens before `end` that an identity's matching rules use, in the string's order.
-pub spec fn Question.used_by(self, name: Str, role: Role, end: Int) -> [Token] {
+pub spec fn Question.used_by(self, name: Str, role: Role, end: Int) -> [SharedToken] {
   claim every token in result {
     any original in @tokens { identical(token, original) }
   }
@@ -188,7 +191,7 @@ pub spec fn is_sorted_by_name(identities: [Identity]) -> Bool {
 }
 
 // Whether this is the highest of the tokens' versions, as the first token that has it spells it.
-pub spec fn is_highest(highest: Version?, tokens: [Token]) -> Bool {
+pub spec fn is_highest(highest: Version?, tokens: [SharedToken]) -> Bool {
   opaque
 
   high = highest else return every token in tokens { token.version is none }

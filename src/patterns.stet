@@ -1,11 +1,14 @@
 // Finds the tokens that a rule asks for.
-import ./meaning { occurs_at, tokens_of }
+import ./meaning { occurs_at, shared, tokens_of }
 import ./syntax { Token }
 import ./version { Version }
 
+// Any number of identities may have one token as evidence, so they share it.
+pub type SharedToken = Frozen<Token>
+
 // A string's tokens, indexed so that a pattern is only tried where its first word is.
 pub type TokenIndex {
-  pub readonly tokens: List<Token>,
+  pub readonly tokens: List<SharedToken>,
   pub readonly positions: Map<Text, List<Size>>,  // The key is a token's name in lower case.
 }
   claim every at, token in @tokens { is_filed(@positions, token.name.lower_ascii(), at) }
@@ -15,16 +18,18 @@ spec fn is_filed(positions: Map<Text, List<Size>>, name: Str, at: Int) -> Bool {
 }
 
 pub fn TokenIndex.new(take tokens: List<Token>) -> TokenIndex {
-  claim identical(result.tokens, old tokens)
+  claim identical(result.tokens, shared(old tokens))
 
-  var positions = Map<Text, List<Size>>()
-  for at, token in tokens {
-    invariant every done in 0..at { is_filed(positions, tokens[done].name.lower_ascii(), done) }
+  var positions = Map<Text, List<Size>>(), frozen = List<SharedToken>()
+  for at, token in take tokens {
+    invariant identical(frozen, shared((old tokens)[..at]))
+    invariant every done in 0..at { is_filed(positions, frozen[done].name.lower_ascii(), done) }
 
     positions.get_or_insert(token.name.lower_ascii(), []).push(at)
+    frozen.push(Frozen.of(token))
   }
 
-  TokenIndex { tokens, positions }
+  TokenIndex { tokens: frozen, positions }
 }
 
 // One or more tokens in a row, such as "Chrome" or "Windows NT 6.1".
@@ -90,7 +95,7 @@ pub fn Pattern.find_all(self, index: TokenIndex) -> List<Occurrence> {
   found
 }
 
-fn Pattern.matches(self, run: [Token]) -> Bool {
+fn Pattern.matches(self, run: [SharedToken]) -> Bool {
   require run.size == @words.size
   claim result == occurs_at(@source, run, 0)
 

@@ -6,7 +6,7 @@ import ./meaning {
   last_of, occurs, occurs_at, reads_version, relies_on, rule_matches, tokens_of, uses_token,
   version_of,
 }
-import ./patterns { Occurrence, Pattern, TokenIndex }
+import ./patterns { Occurrence, Pattern, SharedToken, TokenIndex }
 import ./ranking { is_named }
 import ./syntax { Token }
 import ./version { Version, order_is_total }
@@ -33,8 +33,8 @@ pub type VersionSource =
 // A client, an engine or a platform that a string matched.
 pub data Identity {
   name: Text,
-  version: Version?,      // The highest that its rules found.
-  evidence: List<Token>,  // All the tokens that its rules used, in the string's order.
+  version: Version?,            // The highest that its rules found.
+  evidence: List<SharedToken>,  // All the tokens that its rules used, in the string's order.
 }
 
 // Each of these is a mistake that would otherwise leave a rule silently useless.
@@ -64,7 +64,7 @@ pub type RuleSet {
     if rule.kind == @kind { holds(@matchers, rule) }
   }
 
-pub spec fn RuleSet.question(self, tokens: [Token]) -> Question {
+pub spec fn RuleSet.question(self, tokens: [SharedToken]) -> Question {
   Question { rules: @rules, kind: @kind, tokens }
 }
 
@@ -102,87 +102,100 @@ pub fn RuleSet.matches(self, index: TokenIndex) -> List<Identity> {
     }
   }
 
-  supports = @supports_in(index)
-  prove every name: Text { supports.has(name) == question.matches(name) }
-  prove every name, support in supports {
-    identical(
-      picked(support.evidence, index.tokens, index.tokens.size),
-      question.used_by(name, :evidence, index.tokens.size),
-    )
-      and identical(
-        picked(support.versions, index.tokens, index.tokens.size),
-        question.used_by(name, :version, index.tokens.size),
-      )
-  } by {
-    prove every at in 0..index.tokens.size {
-      records(supports, name, :evidence, at) == question.supports(name, :evidence, at)
+  // An identity's support takes far more memory than its evidence, so only one's is kept at a time.
+  candidates = @candidates_in(index)
+  var identities = List<Identity>()
+  for name, matchers in candidates {
+    invariant every other: Text {
+      is_named(identities, other)
+        == (question.matches(other) and candidates.has(other) and not _rest.has(other))
     }
 
-    prove every at in 0..index.tokens.size {
-      records(supports, name, :version, at) == question.supports(name, :version, at)
+    invariant every identity in identities { question.yields(identity) }
+    invariant every j in 0..identities.size {
+      every i in 0..j { identities[i].name != identities[j].name }
     }
 
-    picked_is_used(support.evidence, question, name, :evidence, index.tokens.size)
-    picked_is_used(support.versions, question, name, :version, index.tokens.size)
+    found = pooled_support(matchers, index)
+    prove (found is not none) == question.matches(name)
+    support = found else continue
+    prove every at: Size {
+      support.evidence.has(at) == question.supports(name, :evidence, at)
+    }
+
+    prove every at: Size {
+      support.versions.has(at) == question.supports(name, :version, at)
+    }
+
+    proof picked_is_used(support.evidence, question, name, :evidence, index.tokens.size)
+    proof picked_is_used(support.versions, question, name, :version, index.tokens.size)
+    identities.push(support.identity(name, index.tokens))
   }
 
-  prove every name, support in supports { support.is_within(index.tokens) } by {
-    prove every at in support.evidence {
-      records(supports, name, :evidence, at) and question.supports(name, :evidence, at)
-    }
-
-    prove every at in support.versions {
-      records(supports, name, :version, at) and question.supports(name, :version, at)
-    }
-  }
-
-  identities = supports.map((name, support) => support.identity(name, index.tokens))
-  prove every identity in identities { question.yields(identity) }
-  prove every name: Text { is_named(identities, name) == supports.has(name) }
-  prove every j in 0..identities.size {
-    every i in 0..j { identities[i].name != identities[j].name }
-  }
-
-  identities.sorted_by(identity => identity.name[..])
+  identities.sort_by(identity => identity.name[..])
+  identities
 }
 
-// Pools the support for each identity that matches.
-fn RuleSet.supports_in(self, index: TokenIndex) -> Map<Text, Support> {
-  spec question = @question(index.tokens)
-
-  claim adds_nothing(result, question)
+// For each identity, those of its rules that the string could match.
+fn RuleSet.candidates_in(self, index: TokenIndex) -> Map<Text, List<read Matcher>> {
+  from self
+  claim are_grouped(result, @kind, @rules)
   claim every rule in @rules {
     if rule.kind == @kind { includes(result, rule, index.tokens) }
   }
 
-  var supports = Map<Text, Support>()
+  var candidates = Map<Text, List<read Matcher>>()
   for first_name, _ in index.positions {
+    invariant are_grouped(candidates, @kind, @rules)
     invariant every done, filed in @matchers {
       if index.positions.has(done) and not _rest.has(done) {
-        every matcher in filed { includes(supports, matcher.rule, index.tokens) }
+        every matcher in filed { includes(candidates, matcher.rule, index.tokens) }
       }
     }
 
-    candidates = @matchers.get(first_name) else continue
-    spec before = supports
-    for at, matcher in candidates {
-      invariant adds_nothing(supports, question)
-      invariant every done in candidates[..at] { includes(supports, done.rule, index.tokens) }
+    matchers = @matchers.get(first_name) else continue
+    spec before = candidates
+    for at, matcher in matchers {
+      invariant are_grouped(candidates, @kind, @rules)
+      invariant every done in matchers[..at] { includes(candidates, done.rule, index.tokens) }
       invariant every rule: Rule {
-        if includes(before, rule, index.tokens) { includes(supports, rule, index.tokens) }
+        if includes(before, rule, index.tokens) { includes(candidates, rule, index.tokens) }
       }
 
-      matcher.add_support(index, edit supports)
+      candidates.get_or_insert(matcher.name, []).push(matcher)
     }
   }
 
   prove every _, filed in @matchers {
-    every matcher in filed { includes(supports, matcher.rule, index.tokens) }
+    every matcher in filed { includes(candidates, matcher.rule, index.tokens) }
   } by {
     only_indexed_rules_match(matcher, index)
   }
 
-  supports
+  candidates
+}
+
+// Returns none if no rule matches.
+fn pooled_support(matchers: [read Matcher], index: TokenIndex) -> Support? {
+  claim (result is not none) == any matcher in matchers { rule_matches(matcher.rule, index.tokens) }
+  claim if result is some(support) { support.is_pooled_from(matchers, index.tokens) }
+
+  var total: Support? = none
+  for at, matcher in matchers {
+    invariant (total is not none)
+      == any done in matchers[..at] { rule_matches(done.rule, index.tokens) }
+    invariant if total is some(pool) { pool.is_pooled_from(matchers[..at], index.tokens) }
+
+    support = matcher.support_in(index) else continue
+    if edit total is some(pool) {
+      pool.evidence.add_all(support.evidence)
+      pool.versions.add_all(support.versions)
+    } else {
+      total = support
+    }
+  }
+
+  total
 }
 
 // A rule whose tokens and versions have been parsed.
@@ -240,29 +253,6 @@ fn parse_pattern(text: Str) -> Pattern {
   claim if succeeds { result.source == text }
 
   Pattern.parse(text) else fail Flaw.blank_token
-}
-
-fn Matcher.add_support(self, index: TokenIndex, edit supports: Map<Text, Support>) {
-  spec is_match = rule_matches(@rule, index.tokens)
-
-  claim every name: Text {
-    supports.has(name) == ((old supports).has(name) or is_match and name == @name)
-  }
-
-  claim every name: Text {
-    every role: Role {
-      every at: Size {
-        records(supports, name, role, at)
-          == (records(old supports, name, role, at)
-            or is_match and name == @name and uses_token(@rule, index.tokens, role, at))
-      }
-    }
-  }
-
-  support = @support_in(index) else return
-  edit total = supports.get_or_insert(@name, Support {})
-  total.evidence.add_all(support.evidence)
-  total.versions.add_all(support.versions)
 }
 
 // Returns none if the rule doesn't match.
@@ -368,7 +358,7 @@ fn Support.add_versions(edit self, occurrences: [Occurrence]) {
   for found in occurrences { @versions.add(found.last) }
 }
 
-fn Support.identity(self, name: Str, tokens: [Token]) -> Identity {
+fn Support.identity(self, name: Str, tokens: [SharedToken]) -> Identity {
   proved require @is_within(tokens)
   claim result.name == name
   claim identical(result.evidence, picked(@evidence, tokens, tokens.size))
@@ -381,7 +371,7 @@ fn Support.identity(self, name: Str, tokens: [Token]) -> Identity {
   }
 }
 
-fn tokens_at(positions: Set<Size>, tokens: [Token]) -> List<Token> {
+fn tokens_at(positions: Set<Size>, tokens: [SharedToken]) -> List<SharedToken> {
   proved require every at in positions { at < tokens.size }
   claim identical(result, picked(positions, tokens, tokens.size))
 
@@ -392,7 +382,7 @@ fn tokens_at(positions: Set<Size>, tokens: [Token]) -> List<Token> {
 }
 
 // Of equal versions, such as "11" and "11.0", it returns the first.
-fn highest_version(tokens: [Token]) -> Version? {
+fn highest_version(tokens: [SharedToken]) -> Version? {
   claim is_highest(result, tokens)
 
   var highest: Version? = none

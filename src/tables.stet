@@ -93,13 +93,16 @@ pub fn Table.identify(self, text: Str) -> Report {
   claim every kind: Kind { is_ranked_by(result.of(kind), @section(kind).order) }
   claim every kind: Kind { has_real_evidence(result.of(kind), text) }
 
-  index = TokenIndex(syntax.parse(text).tokens)
+  index = TokenIndex(tokens_in(text))
   Report {
     client: @clients.find(index),
     engine: @engines.find(index),
     platform: @platforms.find(index),
   }
 }
+
+// The comments are freed before the tokens are indexed.
+fn tokens_in(text: Str) -> List<syntax.Token> { syntax.parse(text).tokens }
 
 fn check_names(rules: [Rule], imitations: [Imitation]) {
   claim succeeds == has_rules_for(rules, imitations)

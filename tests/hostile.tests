@@ -34,10 +34,12 @@ test "whatever a string repeats, its memory is within the limit" {
     Rule { ..client("app0"), version: :from("c") },
   )
 
-  pieces = ["", "c", "1", ".", " ", "/", "("]
+  pieces = ["c", "1", ".", " ", "/", "(", ")"]
   filler = each(pieces) + each(pieces)
   count = each(1, 30)
-  text = app_tokens(count) + "c c/1" + filler.repeat(500) + " ".repeat(1000 - 500 * filler.size)
+
+  // The lists have just doubled at this size, so they're at their emptiest.
+  text = app_tokens(count) + "c c/1" + filler.repeat(514)
   limits = tasks.Limits { memory: memory_allowed(text, count) }
   expect count_clients(apps(count, rule), text, limits) == count
 }

@@ -40,41 +40,46 @@ spec fn Support.of(self, role: Role) -> Set<Size> {
   }
 }
 
-spec fn Support.is_within(self, tokens: [Token]) -> Bool {
+spec fn Support.is_within(self, tokens: [SharedToken]) -> Bool {
   (every at in @evidence { at < tokens.size }) and every at in @versions { at < tokens.size }
 }
 
-spec fn records(supports: Map<Text, Support>, name: Str, role: Role, at: Size) -> Bool {
-  supports.get(name) is some(support) and support.of(role).has(at)
-}
-
-// All that's recorded comes from a rule that matches.
-spec fn adds_nothing(supports: Map<Text, Support>, question: Question) -> Bool {
-  (every name: Text {
-    if supports.has(name) { question.matches(name) }
-  })
-    and every name: Text {
-      every role: Role {
-        every at: Size {
-          if records(supports, name, role, at) { question.supports(name, role, at) }
-        }
-      }
-    }
-}
-
-// If the rule matches, all that it uses is recorded.
-spec fn includes(supports: Map<Text, Support>, rule: Rule, tokens: [Token]) -> Bool {
-  if rule_matches(rule, tokens) {
-    supports.has(rule.name) and every role: Role {
-      every at: Size {
-        if uses_token(rule, tokens, role, at) { records(supports, rule.name, role, at) }
+// It holds just what those of the rules that match use.
+spec fn Support.is_pooled_from(self, matchers: [read Matcher], tokens: [SharedToken]) -> Bool {
+  every role: Role {
+    every at: Size {
+      @of(role).has(at) == any matcher in matchers {
+        rule_matches(matcher.rule, tokens) and uses_token(matcher.rule, tokens, role, at)
       }
     }
   }
 }
 
+// Each matcher comes from a rule of this kind, and is listed under its identity's name.
+spec fn are_grouped(candidates: Map<Text, List<read Matcher>>, kind: Kind, rules: [Rule]) -> Bool {
+  every name, matchers in candidates {
+    every matcher in matchers {
+      matcher.rule.name == name
+        and matcher.rule.kind == kind
+        and any rule in rules { identical(rule, matcher.rule) }
+    }
+  }
+}
+
+// If the rule matches, it's among its identity's candidates.
+spec fn includes(
+  candidates: Map<Text, List<read Matcher>>,
+  rule: Rule,
+  tokens: [SharedToken],
+) -> Bool {
+  if rule_matches(rule, tokens) {
+    candidates.get(rule.name) is some(matchers)
+      and any matcher in matchers { identical(matcher.rule, rule) }
+  }
+}
+
 // The tokens at those of the positions that are before `end`.
-spec fn picked(positions: Set<Size>, tokens: [Token], end: Int) -> [Token] {
+spec fn picked(positions: Set<Size>, tokens: [SharedToken], end: Int) -> [SharedToken] {
   if not 0 < end <= min(tokens.size, Size.max_items()) { return [] }
   earlier = picked(positions, tokens, end - 1)
   if positions.has(end - 1) { earlier + [tokens[end - 1]] } else { earlier }
@@ -82,10 +87,10 @@ spec fn picked(positions: Set<Size>, tokens: [Token], end: Int) -> [Token] {
 
 proof fn picked_in_order(
   positions: Set<Size>,
-  tokens: [Token],
+  tokens: [SharedToken],
   end: Int,
   in_order: [Size],
-  found: [Token],
+  found: [SharedToken],
 ) {
   require 0 <= end <= tokens.size <= Size.max_items(), found.size == in_order.size
   require every j in 0..in_order.size {
