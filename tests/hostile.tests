@@ -43,3 +43,8 @@ test "whatever a string repeats, its memory is within the limit" {
   limits = tasks.Limits { memory: memory_allowed(text, count) }
   expect count_clients(apps(count, rule), text, limits) == count
 }
+
+test "a header of 8 KB that only repeats Chrome's token is quick, with 2000 of its imitators" {
+  limits = tasks.Limits { cpu: :total(50ms) }
+  expect count_clients(apps(2000, client("Chrome")), "Chrome ".repeat(1100), limits) == 0
+}
