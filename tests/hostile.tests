@@ -48,3 +48,16 @@ test "a header of 8 KB that only repeats Chrome's token is quick, with 2000 of i
   limits = tasks.Limits { cpu: :total(50ms) }
   expect count_clients(apps(2000, client("Chrome")), "Chrome ".repeat(1100), limits) == 0
 }
+
+test "a rule that needs a word which isn't there spends no time on the words that are" {
+  rule = each(
+    client("c absent"),
+    client("c c absent"),
+    Rule { ..client("c"), also: ["absent"] },
+    Rule { ..client("c"), also: ["c", "c absent"] },
+    Rule { ..client("c"), also: ["absent"], at_least: "1", version: :from("c") },
+  )
+
+  text = app_tokens(1000) + each("c ", "C/1 ").repeat(2000)
+  expect count_clients(apps(1000, rule), text, tasks.Limits { cpu: :total(50ms) }) == 0
+}
