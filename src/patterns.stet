@@ -1,5 +1,5 @@
 // Finds the tokens that a rule asks for.
-import ./meaning { occurs_at, shared, tokens_of }
+import ./meaning { occurs, occurs_at, shared, tokens_of }
 import ./syntax { Token }
 import ./version { Version }
 
@@ -60,6 +60,13 @@ pub fn Pattern.parse(text: Str) -> Pattern? {
 
 // The name that it begins with, in lower case.
 pub fn Pattern.first_name(self) -> Str { @words[0].name }
+
+// Whether the string has each of its names. This takes no longer if they're repeated.
+pub fn Pattern.could_occur(self, index: TokenIndex) -> Bool {
+  claim if occurs(@source, index.tokens) { result }
+
+  @words.all(word => index.positions.has(word.name))
+}
 
 // The positions of the first and last tokens that a pattern matched.
 pub data Occurrence { first: Size, last: Size }

@@ -162,7 +162,7 @@ fn RuleSet.candidates_in(self, index: TokenIndex) -> Map<Text, List<read Matcher
         if includes(before, rule, index.tokens) { includes(candidates, rule, index.tokens) }
       }
 
-      candidates.get_or_insert(matcher.name, []).push(matcher)
+      if matcher.could_match(index) { candidates.get_or_insert(matcher.name, []).push(matcher) }
     }
   }
 
@@ -253,6 +253,12 @@ fn parse_pattern(text: Str) -> Pattern {
   claim if succeeds { result.source == text }
 
   Pattern.parse(text) else fail Flaw.blank_token
+}
+
+fn Matcher.could_match(self, index: TokenIndex) -> Bool {
+  claim if rule_matches(@rule, index.tokens) { result }
+
+  @token.could_occur(index) and @also.all(pattern => pattern.could_occur(index))
 }
 
 // Returns none if the rule doesn't match.
