@@ -4,7 +4,7 @@
 pub module
 
 // The strings come from strangers, so none of them may crash or hang the caller.
-must only panic explicitly
+must not panic
 must terminate
 
 import ./src/findings
@@ -15,7 +15,11 @@ import ./src/tables
 import ./src/version
 
 // Splits a string into products and comments. It accepts any string.
-pub fn parse(text: Str) -> UserAgent { syntax.parse(text) }
+pub fn parse(text: Str) -> UserAgent {
+  claim identical(result.tokens, syntax.parse(text).tokens)
+
+  syntax.parse(text)
+}
 
 pub type UserAgent = syntax.UserAgent
 pub type Token = syntax.Token

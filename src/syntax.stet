@@ -215,8 +215,8 @@ pub spec fn Token.is_in(self, text: Str) -> Bool {
   @start < @end() <= text.size and @text.bytes == text.bytes[@start..@end()]
 }
 
-// A token's text is its name and its version, which are one word each, with only a "/", a ":" or
-// spaces between them.
+// A token's text is its name and its version, which are one word each. A "/", a ":" or spaces come
+// between them, and nothing else does.
 spec fn Token.is_name_and_version(self) -> Bool {
   opaque
 
@@ -227,6 +227,11 @@ spec fn Token.is_name_and_version(self) -> Bool {
     and is_one_word(@name.bytes)
     and @text.bytes[version_start..] == version
     and is_one_word(version)
+    and (if @version is none {
+      @text.size <= @name.size + 1
+    } else {
+      @name.size < version_start < @text.size
+    })
     and every at in @name.size..version_start {
       @text[at] <= ' ' or at == @name.size and @text[at] is '/' | ':'
     }
