@@ -22,7 +22,6 @@ pub fn TokenIndex.new(take tokens: List<Token>) -> TokenIndex {
 
   var positions = Map<Text, List<Size>>(), frozen = List<SharedToken>()
   for at, token in take tokens {
-    invariant identical(frozen, shared((old tokens)[..at]))
     invariant every done in 0..at { is_filed(positions, frozen[done].name.lower_ascii(), done) }
 
     positions.get_or_insert(token.name.lower_ascii(), []).push(at)

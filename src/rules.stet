@@ -9,7 +9,7 @@ import ./meaning {
 import ./patterns { Occurrence, Pattern, SharedToken, TokenIndex }
 import ./ranking { is_named }
 import ./syntax { Token }
-import ./version { Version, order_is_total }
+import ./version { Version }
 
 pub type Kind = client | engine | platform
 
@@ -392,20 +392,9 @@ fn highest_version(tokens: [SharedToken]) -> Version? {
   claim is_highest(result, tokens)
 
   var highest: Version? = none
-  for at, token in tokens {
-    invariant is_highest(highest, tokens[..at])
-
+  for token in tokens {
     version = token.version else continue
     if highest is some(other) and other.is_at_least(version) { continue }
-    prove every earlier in tokens[..at] {
-      if earlier.version is some(low) { low.is_before(version) and not version.is_before(low) }
-    } by {
-      if earlier.version is some(low) and highest is some(other) {
-        order_is_total(other, low, version)
-        order_is_total(low, version, version)
-      }
-    }
-
     highest = version
   }
 

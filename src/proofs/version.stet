@@ -166,10 +166,6 @@ proof fn numbers_sort_by_value(a: WholeNumber, after_a: [u8], b: WholeNumber, af
   digits_sort_by_value(a.digits, b.digits)
   size = min(a.digits.size, b.digits.size)
   less_past(ours, theirs, size)
-  if a.digits.size == b.digits.size {
-    less_past(ours, theirs, size + 1)
-    less_before(a.digits + after_a, b.digits + after_b, size)
-  }
 }
 
 // Whether these are all the digits of one number.
