@@ -4,7 +4,10 @@
 - **Does imitation carry through a client that didn't match?** We say yes. If Edge imitates Chrome and Chrome imitates Safari, then Edge wins over Safari even in a string with no Chrome token.
 - **What if clients imitate each other?** They can't each win over the other, so a table with such a circle is refused.
 - **Does "best-supported" mean that more tokens win?** We say no, since matches that the table doesn't rank are to be reported together. Only imitation sets a match aside.
-- **Should a rule be refused if its token's own version is outside its range,** as in `token: "App/1", at_least: "2"`? We accept it, and it never matches. A range is only refused if `at_least` isn't before `below`.
+- **Should a rule be refused if its token's own version is outside its range,** as in `token: "App/1", at_least: "2"`? We accept it, and it never matches. A range is only refused if `at_least` isn't before `below`. A blank bound is accepted too, as `0`.
+- **Should evidence list every repeat of a token?** We say yes, so a hostile string costs more for each identity that it matches. Listing one occurrence would shrink that, but change the evidence for `Chrome/1 Chrome/2`.
+- **Should the rule `PlayStation 5` match `PlayStation 5/2.26`?** It doesn't, since the rule's `5` is a version and the string's is a name. `PlayStation 5/` does. Nor does `V8` match `like V8`, where it's the version of `like`.
+- **Do letters after a version always mean an earlier one?** We say yes, as in `4.0b2`. So `Firefox/60.0esr` isn't at least `60`, `Android 2.1-update1` is below `2.1`, and `Chrome/W.X.Y.Z` is below every number. The alternative is a list of suffixes, such as `a`, `b` and `rc`, that alone mean earlier.
 
 ## Rules that must always hold
 1. A client that imitates another wins over it when both match. So does an engine or a platform.
@@ -14,6 +17,7 @@
 5. The evidence is tokens that are really in the string.
 6. Version parts compare as whole numbers, however long they are, so 10 comes after 9.
 7. Every string can be parsed, however broken it is, and none of its words is dropped.
+8. No string can crash or hang the caller, or cost more than README.md says.
 
 ## Other rules
 Parsing:
@@ -30,6 +34,7 @@ Versions:
 
 Matching:
 - A version in a rule's token is not a prefix, so `Android 4` doesn't match `Android 4.4`. A range does that.
+- A word of a rule's token that has no version matches one with any, so `Mobile Safari` matches `Mobile/15E148 Safari/604.1`.
 - If a rule's token has several words, its range and its own version are about the last.
 - A token with no version is outside every range.
 - If an identity's rules find several versions, the highest is reported. Of equal ones, it's the first in the string.

@@ -34,6 +34,8 @@ A `Rule` says that a token indicates a `:client`, an `:engine` or a `:platform`.
 | `at_least`, `below` | A range for `token`'s version, as in `at_least: "28"`. |
 | `version` | Where to read the identity's version: `:own` (the default), `:from("Version")` or `:unknown`. |
 
+A number after a name is read as its version. If the number is part of the name, as in `PlayStation 5/2.26`, keep the slash: `token: "PlayStation 5/"`.
+
 An `Imitation` says that one identity imitates another of its kind, and so wins when both match. That carries along a chain: if Edge imitates Chrome, and Chrome imitates Safari, Edge wins over Safari too.
 
 `Table(rules, imitations)` fails with `BadRule` for a blank name, a blank token or an empty range, with `UnknownName` if an imitation names an identity that has no rule, and with `CircularImitation` if imitations form a circle.
@@ -43,7 +45,7 @@ An `Imitation` says that one identity imitates another of its kind, and so wins 
 - `best` lists the matches that no other match imitates. There may be none, one or several, and `only()` returns the one if there's just one.
 - `set_aside` lists the rest, each with the names that it's `imitated_by`.
 
-Each `Identity` has a `name`, perhaps a `version`, and its `evidence`: the tokens, with their offsets in the string.
+Each `Identity` has a `name`, perhaps a `version`, and its `evidence`: the tokens, with their offsets in the string. Identities share those, so each is a `Frozen<Token>`, which reads like a `Token`.
 
 ## Parsing and versions
 `clientid.parse(text)` accepts any string, and returns its `tokens` and `comments`. `products()` gives the tokens that are outside comments. A comment has its `text`, its `remarks`, the index of its `parent` comment and of the `product` token that it follows, and `is_closed`.
@@ -51,7 +53,7 @@ Each `Identity` has a `name`, perhaps a `version`, and its `evidence`: the token
 A `Version` has `==`, `is_before` and `is_at_least`. In order: `4.0b2`, `4`, `4.0.1`, `4.9`, `4.10`. NOTES.md has the rules for odd strings and versions.
 
 ## The demo
-demo/browsers.stet is a table to start from. Build the demo with `stet build demo/main.stet -o tmp/demo`.
+demo/browsers.stet is a table to start from. It's far from complete, so it takes Edge on Android for Chrome, and Firefox on iOS for Safari. Build the demo with `stet build demo/main.stet -o tmp/demo`.
 
     $ echo 'Mozilla/5.0 (Linux; Android 13) AppleWebKit/537.36 Chrome/120.0 Safari/537.36 OPR/79.2' | tmp/demo
     client: Opera 79.2 [OPR/79.2]
@@ -62,7 +64,14 @@ demo/browsers.stet is a table to start from. Build the demo with `stet build dem
     platform: Android 13 [Android 13]
       not Linux [Linux], imitated by Android
 
-It takes about 8 µs for an ordinary string. The package limits neither length nor nesting, and a hostile string can take about 250 times its size in memory, so keep your server's limit on headers.
+## Time and memory
+An ordinary string takes about 7 µs with the demo's table. The package limits neither length nor nesting, so keep your server's limit on headers.
+- A hostile string can take about 250 times its size in memory, and up to 10 times more for each identity that it matches. The names in the answer come on top of that.
+- A rule takes time for each repeat of its words, unless the string lacks a word that it needs.
+
+For example, if 300 identities all use Chrome's token, a header of 8 KB that matches them all can take 15 MB or 40 ms, and one of 64 KB can take 130 MB or 0.3 s.
+
+Building a table slows with the square of its imitations. It takes 0.2 s if 10,000 clients imitate Chrome.
 
 ## What's proved, and what's tested
 **Proved of the answer,** for any rules, imitations and string. The laws are in proved.stet, and src/meaning.stet defines their terms.
@@ -77,17 +86,18 @@ These proofs begin at the tokens that `parse` finds in the string and in the rul
 
 **Proved of parsing,** for any string:
 - Each token's text is in the string, at the offset that it gives. The tokens are in order, and there's nothing but separators around them.
-- A token ends at a separator or at the string's end. Its text is its name and its version, if it has one, with nothing else but a `/` or `:` after the name, and spaces. Neither holds a separator, except for a parenthesis after a backslash.
+- A token ends at a separator or at the string's end. Its text is its name and its version, if it has one, with nothing else but a `/` or `:` after the name, and spaces. It's only split there. Neither holds a separator, except for a parenthesis after a backslash.
 
 **Proved of versions,** for any text:
 - They're split and ordered by the rules in NOTES.md, which src/proofs/version.stet restates.
 - If two are written alike up to a number, the smaller whole number comes first, however many digits it has and whatever follows.
 - They fall into one order, and two are `==` exactly when neither is before the other.
 
-It's also proved that every call ends, and that no index or sum in this package goes out of range. All of the proofs assume that memory doesn't run out, and none is about time or memory used.
+It's also proved that every call ends, and that none panics. All of the proofs assume that memory doesn't run out, and none is about time or memory used.
 
 **Only tested:**
 - Which `/` or `:` begins a version, when a word is taken as the version of the word before it, which backslashes escape, and which tokens continue a phrase. These are compared with a plain model, on every short string of some chosen characters and on generated ones (tests/parsing.tests).
 - Comments, with their nesting, remarks and products, and `products()`.
 - What a refusal says, and which rule or imitation it names. If a table has several mistakes, that may depend on its order.
-- That the demo's table identifies real browsers, and that hostile strings of a megabyte take under 30 seconds (test/demo.sh).
+- How a hostile string's time and memory grow (tests/hostile.tests).
+- That the demo's table identifies a dozen real strings (demo/browsers.tests), and that with it, hostile strings of a megabyte take under 30 seconds (test/demo.sh).

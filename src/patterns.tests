@@ -27,6 +27,17 @@ test "a version counts on every word of a pattern" {
   expect find("Version/4 Mobile", each("Version/5 Mobile", "Version Mobile/4")).is_empty()
 }
 
+test "a word with no version in a pattern matches one with any" {
+  expect find("Mobile Safari", "Mobile/15E148 Safari/604.1") == [(0, 1)]
+}
+
+test "a number is a version in a pattern, unless a slash makes it a name" {
+  console = "Mozilla/5.0 (PlayStation; PlayStation 5/2.26)"
+  expect find("PlayStation 5", console).is_empty()
+  expect find("PlayStation 5/", console) == [(2, 3)]
+  expect find("PlayStation 4", "(PlayStation 4 5.05)") == [(0, 0)]
+}
+
 test "a pattern needs a token" { expect Pattern.parse(each("", " ", "(;)")) is none }
 
 test "any string with a token matches itself" (text: Text) {
