@@ -38,6 +38,20 @@ test "a range includes its low end and not its high end" {
   expect matched(rules, "App/12 App/10") == ["App 10: App/10"]
 }
 
+test "a range takes a release with a suffix for that release, and a pre-release for an older one" {
+  rules = [
+    Rule { ..client("new git", "git"), at_least: "2.39.2" },
+    Rule { ..client("old git", "git"), below: "2.39.2" },
+  ]
+  (version, name) = each(
+    ("2.39.2.windows.1", "new git"),
+    ("2.39.2", "new git"),
+    ("2.39.2-rc1", "old git"),
+    ("2.39.1.windows.9", "old git"),
+  )
+  expect matched(rules, "git/{version}") == ["{name} {version}: git/{version}"]
+}
+
 test "a token of several words has the version of its last" {
   rules = [Rule { ..client("App", "Windows NT"), at_least: "10" }]
   expect matched(rules, "(Windows NT 10.0)") == ["App 10.0: Windows, NT 10.0"]
@@ -54,6 +68,11 @@ test "the version can come from another token, or from nowhere" {
 test "an identity's rules pool their evidence, and the highest version is reported" {
   rules = [client("App", "a"), client("App", "b"), client("App", "a")]
   expect matched(rules, "a/9 b/10 a/10.0 b") == ["App 10: a/9, b/10, a/10.0, b"]
+}
+
+test "an update is higher than its release, and a pre-release isn't" {
+  expect matched([client("App", "App")], "App/2.1 App/2.1-update1 App/2.1-dev")
+    == ["App 2.1-update1: App/2.1, App/2.1-update1, App/2.1-dev"]
 }
 
 test "a rule that could never work is refused" {

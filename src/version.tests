@@ -4,14 +4,25 @@ const ascending: List<Text> = [
   "9223372036854775807", "9223372036854775808", "99999999999999999999", "100000000000000000000",
 ]
 
-test "versions are in order, however odd or large they are" {
-  for i, a in ascending {
-    for j, b in ascending {
+fn expect_ascending(texts: [Text]) {
+  for i, a in texts {
+    for j, b in texts {
       expect Version(a).is_before(Version(b)) == (i < j)
       expect Version(a).is_at_least(Version(b)) == (i >= j)
       expect (Version(a) == Version(b)) == (i == j)
     }
   }
+}
+
+test "versions are in order, however odd or large they are" { expect_ascending(ascending) }
+
+test "a pre-release comes before its release, and any other suffix after it" {
+  expect_ascending([
+    "59.9esr", "60.0a1", "60.0B2pre", "60.0b2", "60.0b2x", "60.0b10", "60-RC1", "60-SNAPSHOT", "60",
+    "60.0base", "60.0esr", "60-update1", "60.0.1", "60.1b",
+  ])
+  expect_ascending(["nightly", "0", "W.X.Y.Z", "0.0.1", "8.0β", "8", "8é"])
+  expect Version("60.0ESR") == Version("60esr") and Version("60.0ESR") != Version("60")
 }
 
 test "one version can be spelled in many ways" {
