@@ -68,6 +68,15 @@ pub proof fn numbers_compare_by_value(a: Text, b: Text, start: Int, a_end: Int, 
   smaller_number_precedes(a.bytes, a_end, b.bytes, b_end, start, prefix_size(a.bytes), [])
 }
 
+// A suffix only makes a version earlier if its first word is one that README.md lists. Otherwise a
+// caller who turns away old clients would turn away current ones too.
+pub proof fn only_a_listed_suffix_is_earlier(base: Text, whole: Text) {
+  require has_suffix(whole.bytes, base.bytes)
+  claim if Version(whole).is_before(Version(base)) { is_listed(first_word(whole.bytes, base.size)) }
+
+  earlier_suffix_is_listed(whole.bytes, base.bytes, prefix_size(base.bytes), [])
+}
+
 // Versions fall into one order, so a range or a highest version always means something.
 pub proof fn order_is_total(a: Version, b: Version, c: Version) {
   claim (a == b) == (not a.is_before(b) and not b.is_before(a))

@@ -25,6 +25,17 @@ test "a pre-release comes before its release, and any other suffix after it" {
   expect Version("60.0ESR") == Version("60esr") and Version("60.0ESR") != Version("60")
 }
 
+const listed_words: List<Text> = [
+  "a", "alpha", "b", "beta", "dev", "nightly", "pre", "preview", "rc", "snapshot", "β",
+]
+
+test "each listed word marks a pre-release, in any ASCII case, but only if it's whole" {
+  expect_ascending(listed_words.map(word => "1{word}") + ["1"])
+
+  word = each(listed_words)
+  expect_ascending(["1.0-{word.upper_ascii()}.9", "1", each("1{word}x", "1x{word}", "1Β"), "1.0.1"])
+}
+
 test "one version can be spelled in many ways" {
   expect Version(each("10_15", "010.015", "10.15.0.0", "v10.15", ".10..15-")) == Version("10.15")
   expect Version("4.0B2") == Version("4b2")
@@ -34,7 +45,7 @@ test "one version can be spelled in many ways" {
 test "a leading v is only ignored before a digit" {
   expect Version(each("v2.1", "V2.1")) == Version("2.1")
   expect Version("vista") != Version("ista") and Version("ista").is_before(Version("vista"))
-  expect Version(each("v", "v.2", "vv2", ".v2")).is_before(Version("0"))
+  expect_ascending(["0", each("v", "v.2", "vv2", ".v2"), "0.0.1"])
 }
 
 test "a version prints as it was written" (text: Text) { expect "{Version(text)}" == text }
@@ -100,8 +111,8 @@ fn expect_model_order(a: Str, b: Str) {
   expect (Version(a) == Version(b)) == (model_key(a) == model_key(b))
 }
 
-// NOTES.md's rules, as a list that sorts as the version should. A word has rank 0, the end has rank
-// 1, and a number's rank grows with its length.
+// NOTES.md's rules, as a list that sorts as the version should. A listed word has rank 0, the end
+// has rank 1, any other word has rank 2, and a number's rank grows with its length.
 fn model_key(text: Str) -> List<(Int, Text)> {
   var runs = List<Text>(), previous = ' '
   for c in text.lower_ascii().chars {
@@ -120,7 +131,7 @@ fn model_key(text: Str) -> List<(Int, Text)> {
   var key: List<(Int, Text)> = [(1, "")], is_zero_ignored = true
   for run in runs.reversed() {
     if not run[0].is_digit() {
-      key.push((0, run))
+      key.push((if listed_words.has(run) { 0 } else { 2 }, run))
       is_zero_ignored = true
       continue
     }
@@ -128,7 +139,7 @@ fn model_key(text: Str) -> List<(Int, Text)> {
     var digits = run[..]
     while digits.starts_with("0") { digits = digits[1..] }
     if digits.is_empty() and is_zero_ignored { continue }
-    key.push((2 + digits.size, digits))
+    key.push((3 + digits.size, digits))
     is_zero_ignored = false
   }
 

@@ -88,13 +88,39 @@ spec fn precedes(a: [Piece], b: [Piece]) -> Bool {
   any at in 0..=min(a.size, b.size) { a[..at] == b[..at] and is_lower(a.get(at), b.get(at)) }
 }
 
-// Words come first, then the end of a version, and then numbers.
 spec fn is_lower(a: Piece?, b: Piece?) -> Bool {
+  if rank_of(a) != rank_of(b) { return rank_of(a) < rank_of(b) }
   match a {
-    some(:word(ours)) => if b is some(:word(theirs)) { ours.less(theirs) } else { true }
-    none => b is some(:number(_))
+    some(:word(ours)) => b is some(:word(theirs)) and ours.less(theirs)
+    none => false
     some(:number(ours)) => b is some(:number(theirs)) and ours < theirs
   }
+}
+
+// A listed word comes first, then the end of a version, then any other word, and then a number.
+spec fn rank_of(piece: Piece?) -> Int {
+  match piece {
+    some(:word(word)) => if is_listed(word) { 1 } else { 3 }
+    none => 2
+    some(:number(_)) => 4
+  }
+}
+
+// This lists README.md's words again, so that a slip in the code's list can't go unnoticed.
+pub spec fn is_listed(word: [u8]) -> Bool {
+  opaque
+
+  word == "a".bytes
+    or word == "alpha".bytes
+    or word == "b".bytes
+    or word == "beta".bytes
+    or word == "β".bytes
+    or word == "dev".bytes
+    or word == "nightly".bytes
+    or word == "pre".bytes
+    or word == "preview".bytes
+    or word == "rc".bytes
+    or word == "snapshot".bytes
 }
 
 proof fn pieces_tell_parts_apart(a: Part, b: Part) {
@@ -219,4 +245,55 @@ proof fn smaller_number_precedes(
   difference = if lower.is_prefix_of(ours) { done.size } else { without_end_zeros(lower).size }
   prove ours[..difference] == theirs[..difference]
     and is_lower(ours.get(difference), theirs.get(difference))
+}
+
+// Whether the whole is the base and then a suffix. A suffix doesn't lengthen the base's last word
+// or number, as the "v" of "1dev" does, or turn a lone "v" into the prefix of "v1".
+pub spec fn has_suffix(whole: [u8], base: [u8]) -> Bool {
+  base.size < whole.size
+    and whole[..base.size] == base
+    and prefix_size(whole) == prefix_size(base)
+    and (base.size == 0
+      or class_of(whole[base.size]) is :other
+      or class_of(whole[base.size]) != class_of(whole[base.size - 1]))
+}
+
+// The first word from `at` on, in lower case. It's empty if there's none.
+pub spec fn first_word(text: [u8], at: Int) -> [u8] {
+  decreases text.size - at
+
+  if not 0 <= at < text.size { return [] }
+  end = run_end(text, at)
+  if class_of(text[at]) is :letter { text[at..end].lower_ascii() } else { first_word(text, end) }
+}
+
+proof fn only_the_first_word_comes_next(text: [u8], at: Int, done: [Piece]) {
+  claim if read_on(text, at, done).get(without_end_zeros(done).size) is some(:word(word)) {
+    word == first_word(text, at)
+  }
+
+  decreases text.size - at
+
+  if not 0 <= at < text.size { return }
+  next = with_run(done, text[at..run_end(text, at)])
+  what_is_read_stays(text, run_end(text, at), next)
+  only_the_first_word_comes_next(text, run_end(text, at), next)
+}
+
+proof fn earlier_suffix_is_listed(whole: [u8], base: [u8], at: Int, done: [Piece]) {
+  require has_suffix(whole, base), 0 <= at <= base.size
+  claim if precedes(read_on(whole, at, done), read_on(base, at, done)) {
+    is_listed(first_word(whole, base.size))
+  }
+
+  decreases base.size - at
+
+  if at == base.size {
+    what_is_read_stays(whole, at, done)
+    only_the_first_word_comes_next(whole, at, done)
+    return
+  }
+
+  end = run_end(base, at)
+  earlier_suffix_is_listed(whole, base, end, with_run(done, base[at..end]))
 }
