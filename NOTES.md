@@ -7,7 +7,6 @@
 - **Should a rule be refused if its token's own version is outside its range,** as in `token: "App/1", at_least: "2"`? We accept it, and it never matches. A range is only refused if `at_least` isn't before `below`. A blank bound is accepted too, as `0`.
 - **Should evidence list every repeat of a token?** We say yes, so a hostile string costs more for each identity that it matches. Listing one occurrence would shrink that, but change the evidence for `Chrome/1 Chrome/2`.
 - **Should the rule `PlayStation 5` match `PlayStation 5/2.26`?** It doesn't, since the rule's `5` is a version and the string's is a name. `PlayStation 5/` does. Nor does `V8` match `like V8`, where it's the version of `like`.
-- **Do letters after a version always mean an earlier one?** We say yes, as in `4.0b2`. So `Firefox/60.0esr` isn't at least `60`, `Android 2.1-update1` is below `2.1`, and `Chrome/W.X.Y.Z` is below every number. The alternative is a list of suffixes, such as `a`, `b` and `rc`, that alone mean earlier.
 
 ## Rules that must always hold
 1. A client that imitates another wins over it when both match. So does an engine or a platform.
@@ -15,9 +14,10 @@
 3. Matches that the table doesn't rank are reported together.
 4. No match is lost or made up. Each is either named or set aside, and if anything of a kind matched, something of that kind is named.
 5. The evidence is tokens that are really in the string.
-6. Version parts compare as whole numbers, however long they are, so 10 comes after 9.
-7. Every string can be parsed, however broken it is, and none of its words is dropped.
-8. No string can crash or hang the caller, or cost more than README.md says.
+6. Versions fall into one order, in which their parts compare as whole numbers, however long they are, so 10 comes after 9.
+7. A suffix makes a version earlier only if its first word is on README.md's list of pre-release words.
+8. Every string can be parsed, however broken it is, and none of its words is dropped.
+9. No string can crash or hang the caller, or cost more than README.md says.
 
 ## Other rules
 Parsing:
@@ -28,9 +28,9 @@ Parsing:
 - A word with no version takes the next word as its version if that is digits, alone or followed by `.` or `_`, with an optional `v` or `V` and no `/` (`Android 13`, `MSIE 7.0b`, but not `Phone 420dpi`). That word is then not a token of its own.
 
 Versions:
-- Each run of digits is a number, and each run of letters is a word. Every character outside ASCII counts as a letter, so `8.0β` is before `8`. Punctuation only separates, and a `v` or `V` that begins a version before a digit is ignored.
+- Each run of digits is a number, and each run of letters is a word. Every character outside ASCII counts as a letter. Punctuation only separates, and a `v` or `V` that begins a version before a digit is ignored.
 - Zeros at the end or before a word don't count, so `4.0` equals `4`, and `4.0b2` equals `4b2`. A version with no parts, such as `*`, equals `0`.
-- A word comes before a number and before the end of a version, so `4.0b2` is before `4`, and `nightly` is before `0`. Words compare alphabetically, ignoring ASCII case.
+- README.md's order holds for a version's first part too, so `nightly` is before `0`, and `W.X.Y.Z` is between `0` and `0.0.1`. Two listed words compare by their bytes, ignoring ASCII case, and so do two other words.
 
 Matching:
 - A version in a rule's token is not a prefix, so `Android 4` doesn't match `Android 4.4`. A range does that.

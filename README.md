@@ -50,7 +50,15 @@ Each `Identity` has a `name`, perhaps a `version`, and its `evidence`: the token
 ## Parsing and versions
 `clientid.parse(text)` accepts any string, and returns its `tokens` and `comments`. `products()` gives the tokens that are outside comments. A comment has its `text`, its `remarks`, the index of its `parent` comment and of the `product` token that it follows, and `is_closed`.
 
-A `Version` has `==`, `is_before` and `is_at_least`. In order: `4.0b2`, `4`, `4.0.1`, `4.9`, `4.10`. NOTES.md has the rules for odd strings and versions.
+A `Version` has `==`, `is_before` and `is_at_least`. In order: `4.0b2`, `4`, `4.0esr`, `4.0.1`, `4.9`, `4.10`. At the first part where two versions differ, the order is:
+1. a word that marks a pre-release,
+2. the end of the version,
+3. any other word,
+4. a number.
+
+Only these words mark a pre-release, whole and in any ASCII case: `a`, `alpha`, `b`, `beta`, `β`, `dev`, `nightly`, `pre`, `preview`, `rc` and `snapshot`. A string can't settle what its letters mean, so the list has a limit: `1.0.2a` is before `1.0.2`, even where its maker meant a later one, and any unlisted word counts as a release, as in `5.0-canary`.
+
+NOTES.md has the rules for odd strings and versions.
 
 ## The demo
 demo/browsers.stet is a table to start from. It's far from complete, so it takes Edge on Android for Chrome, and Firefox on iOS for Safari. Build the demo with `stet build demo/main.stet -o tmp/demo`.
@@ -89,7 +97,8 @@ These proofs begin at the tokens that `parse` finds in the string and in the rul
 - A token ends at a separator or at the string's end. Its text is its name and its version, if it has one, with nothing else but a `/` or `:` after the name, and spaces. It's only split there. Neither holds a separator, except for a parenthesis after a backslash.
 
 **Proved of versions,** for any text:
-- They're split and ordered by the rules in NOTES.md, which src/proofs/version.stet restates.
+- They're split and ordered by the rules above and in NOTES.md, which src/proofs/version.stet restates.
+- A suffix makes a version earlier only if its first word is on the list. Text that lengthens the last word or number, or turns `v` into `v0`, isn't a suffix.
 - If two are written alike up to a number, the smaller whole number comes first, however many digits it has and whatever follows.
 - They fall into one order, and two are `==` exactly when neither is before the other.
 

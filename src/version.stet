@@ -38,8 +38,8 @@ pub fn Version.new(text: Str) -> Version {
   Version { spelling: text, key: sort_key(parts), parts: proof_only(parts) }
 }
 
-// The first part that differs decides. If one version ends there, a number makes the other later
-// and a word makes it earlier, so 4.0b2 comes before 4, and 4 before 4.0.1.
+// The first part that differs decides. A word that marks a pre-release comes first, then the end of
+// a version, then any other word, and then a number, as in 4.0b2, 4, 4.0esr and 4.0.1.
 pub fn Version.is_before(self, other: Version) -> Bool {
   claim result == precedes(pieces_of(@parts), pieces_of(other.parts))
   claim every i in 0..min(@parts.size, other.parts.size) {
@@ -141,11 +141,23 @@ fn WholeNumber.new(digits: [u8]) -> WholeNumber {
   WholeNumber { digits: digits[zeros..] }
 }
 
+// A string can't settle what its letters mean, so any other word counts as a release.
+const pre_release_words: List<Text> = [
+  "a", "alpha", "b", "beta", "β", "dev", "nightly", "pre", "preview", "rc", "snapshot",
+]
+
+fn Word.is_pre_release(self) -> Bool {
+  claim result == is_listed(@letters)
+
+  pre_release_words.any(word => word.bytes == @letters)
+}
+
 // The marks in a key. They sort in this order, and before every letter.
-const word_mark: u8 = 1
+const pre_release_mark: u8 = 1
 const end_mark: u8 = 2
-const number_mark: u8 = 3
-const length_mark: u8 = 4  // One for each digit goes before a number, so a longer one sorts later.
+const word_mark: u8 = 3
+const number_mark: u8 = 4
+const length_mark: u8 = 5  // One for each digit goes before a number, so a longer one sorts later.
 
 // Bytes that sort as the version does. Each identity gets a copy of its version, and a list of
 // parts would be some forty times the size of its text.
@@ -158,7 +170,7 @@ fn sort_key(parts: [Part]) -> List<u8> {
 
     match part {
       :word(word) => {
-        key.push(word_mark)
+        key.push(if word.is_pre_release() { pre_release_mark } else { word_mark })
         key.extend(word.letters)
       }
       :number(number) => {

@@ -138,7 +138,8 @@ spec fn key_of(parts: [Part]) -> [u8] {
 
 spec fn key_of_part(part: Part) -> [u8] {
   match part {
-    :word(word) => [word_mark] + word.letters
+    :word(word) =>
+      [if is_listed(word.letters) { pre_release_mark } else { word_mark }] + word.letters
     :number(number) => number.digits.map(_ => length_mark) + [number_mark] + number.digits
   }
 }
@@ -155,7 +156,9 @@ proof fn keys_sort_as_parts_do(a: [Part], b: [Part]) {
 
   if a.size > 0 and b.size > 0 { pieces_tell_parts_apart(a[0], b[0]) }
   prove key_of(a).less(key_of(b)) == is_lower(pieces_of(a).first(), pieces_of(b).first()) by {
-    if a.first() is some(:word(x)) and b.first() is some(:word(y)) {
+    if a.first() is some(:word(x))
+        and b.first() is some(:word(y))
+        and is_listed(x.letters) == is_listed(y.letters) {
       marks_end_words(x.letters, key_of(a[1..]), y.letters, key_of(b[1..]))
       less_past(key_of(a), key_of(b), 1)
     }
