@@ -63,3 +63,35 @@ test "a refusal names what's at fault, in any kind and wherever it's listed" {
     == "the {kind} \"B\" imitates itself by imitating \"A\""
   expect reason(good, [link, link]) == "accepted"
 }
+
+const app = Rule { kind: :client, name: "App", token: "App" }
+
+test "a rule whose token is outside its own range is refused, with the reason" {
+  rule = each(
+    Rule { ..app, token: "App/1", at_least: "2" },
+    Rule { ..app, token: "Windows NT 10.0", below: "10" },
+  )
+  expect reason([rule], [])
+    == `a rule for the client "App" has a token whose version is outside the rule's range`
+}
+
+test "a bound with no digit and no letter is refused, with the reason" {
+  rule = each(
+    Rule { ..app, below: "" },
+    Rule { ..app, at_least: " " },
+    Rule { ..app, below: "*" },
+    Rule { ..app, at_least: "1", below: "" },
+  )
+  expect reason([rule], [])
+    == `a rule for the client "App" has an at_least or a below with no digit and no letter`
+}
+
+test "a rule that only looks useless is accepted, and matches" {
+  (rule, text) = each(
+    (Rule { ..app, token: "App/2", at_least: "2" }, "App/2.0"),
+    (Rule { ..app, token: "App/1 Kit", at_least: "2" }, "App/1 Kit/3"),
+    (Rule { ..app, at_least: "0" }, "App/1"),
+    (Rule { ..app, at_least: "β" }, "App/1"),
+  )
+  expect Table([rule], []).identify(text).client.only()?.name == "App"
+}
