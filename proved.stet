@@ -1,5 +1,5 @@
 // Laws about building a table and then using it. This file is only here for its proofs.
-import ./src/meaning { ask, is_valid_table }
+import ./src/meaning { ask, is_hit, is_valid_table, tokens_of, written_version }
 import ./src/proofs/order { answer_ignores_order, have_same_items, validity_ignores_order }
 import ./src/ranking { Imitation, is_imitated, is_named }
 import ./src/rules { Kind, Rule }
@@ -84,6 +84,23 @@ pub fn an_unranked_match_is_named(
   }
 
   Table(rules, imitations).identify(text)
+}
+
+// A token that ends in a version matches no other version, so a rule that missed its own token
+// would be useless. No table that's accepted has one, though a rule may need its `also` as well.
+pub fn a_rule_matches_its_own_token(rules: [Rule], imitations: [Imitation], rule: Rule) -> Report {
+  claim succeeds == is_valid_table(rules, imitations)
+  claim if succeeds
+      and rules.has(rule)
+      and rule.also.is_empty()
+      and written_version(rule) is not none {
+    is_named(matches_in(result.of(rule.kind)), rule.name)
+  } by {
+    prove is_hit(rule, tokens_of(rule.token), 0)
+    prove ask(rules, rule.kind, rule.token).matches(rule.name)
+  }
+
+  Table(rules, imitations).identify(rule.token)
 }
 
 // Two tables that list the same things are both refused, or give the very same report.

@@ -221,9 +221,20 @@ pub spec fn is_valid_rule(rule: Rule) -> Bool {
     and tokens_of(rule.token).size > 0
     and (every pattern in rule.also { tokens_of(pattern).size > 0 })
     and (if rule.version is :from(pattern) { tokens_of(pattern).size > 0 })
+    and (if rule.at_least is some(text) { has_digit_or_letter(text) })
+    and (if rule.below is some(text) { has_digit_or_letter(text) })
+    and (written_version(rule) is none or is_in_range(rule, written_version(rule)))
     and if version_of(rule.at_least) is some(low) and version_of(rule.below) is some(high) {
       low.is_before(high)
     }
+}
+
+// The version that's written on the last word of a rule's token, if there is one.
+pub spec fn written_version(rule: Rule) -> Version? { (try tokens_of(rule.token).last()).version }
+
+// Every character outside ASCII is a letter.
+pub spec fn has_digit_or_letter(text: Str) -> Bool {
+  any byte in text.bytes { byte is '0'..='9' | 'a'..='z' | 'A'..='Z' or byte > 127 }
 }
 
 pub spec fn has_rules_for(rules: [Rule], imitations: [Imitation]) -> Bool {

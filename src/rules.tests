@@ -88,3 +88,18 @@ test "a rule that could never work is refused" {
   expect "{BadRule { rule: backward, flaw: :empty_range }}"
     == "a rule for the client \"App\" allows no version"
 }
+
+test "a bound is refused just when all of its characters are punctuation" {
+  code = each(0..256)
+  c = Char(u8(code))
+  bound = each("{c}", ".{c} ")
+  rule = each(
+    Rule { ..client("App", "App"), at_least: bound },
+    Rule { ..client("App", "App"), below: bound },
+  )
+  if c is '0'..='9' | 'a'..='z' | 'A'..='Z' or code > 127 {
+    expect RuleSet(:client, [rule]) succeeds
+  } else {
+    expect RuleSet(:client, [rule]) fails BadRule { .. }
+  }
+}

@@ -1,5 +1,5 @@
 // Compares the package with a slow, plain model, which works on generated values and never parses.
-import clientid { CircularImitation, Identity, Imitation, Kind, Rule, Table }
+import clientid { BadRule, CircularImitation, Identity, Imitation, Kind, Rule, Table }
 import random
 
 // With so few names and numbers, rules and strings often overlap.
@@ -54,10 +54,16 @@ test "the answer is the model's, in any order of the table" (
   echoes: [Echo?; 4],
   seed: u32,
 ) {
-  // A rule with an empty range is refused, so only the model gets those. They match nothing.
-  var rules = model_rules
-    .filter(rule => (rule.at_least else 0) < (rule.below else 99))
-    .map(rule => rule.real(kind))
+  // A useless rule is refused, so only the model gets those. They have to match nothing.
+  var rules = List<Rule>()
+  for rule in model_rules {
+    if rule.can_match() {
+      rules.push(rule.real(kind))
+    } else {
+      expect Table([rule.real(kind)], []) fails BadRule { .. }
+    }
+  }
+
   for name in Name.all { rules.push(Rule { kind, name: name.text, token: "absent" }) }
 
   listed = links.filter_map(link => link)
@@ -104,6 +110,11 @@ test "a rule of two words matches as in the model, wherever the versions are" {
     for (at_least, below) in ranges {
       for source in [ModelSource.own, :from(phrases[0])] {
         rule = ModelRule { name: :a, token, also: [], at_least, below, source }
+        if not rule.can_match() {
+          expect Table([rule.real(:client)], []) fails BadRule { .. }
+          continue
+        }
+
         known = Table([rule.real(:client)], [])
         for tokens in phrases {
           expect known.identify(spell(tokens)).client.best.map(identity => as_match(identity, []))
@@ -169,6 +180,18 @@ fn find(phrase: [ModelToken], tokens: [ModelToken]) -> List<Span> {
   }
 
   spans
+}
+
+// Whether some version suits both its token and its range.
+fn ModelRule.can_match(self) -> Bool {
+  written = @token[@token.size - 1].version
+  for number in 0..99 {
+    if (written else number) == number and (@at_least else 0) <= number < (@below else 99) {
+      return true
+    }
+  }
+
+  false
 }
 
 fn ModelRule.matches(self, tokens: [ModelToken]) -> Bool {
