@@ -4,7 +4,6 @@
 - **Does imitation carry through a client that didn't match?** We say yes. If Edge imitates Chrome and Chrome imitates Safari, then Edge wins over Safari even in a string with no Chrome token.
 - **What if clients imitate each other?** They can't each win over the other, so a table with such a circle is refused.
 - **Does "best-supported" mean that more tokens win?** We say no, since matches that the table doesn't rank are to be reported together. Only imitation sets a match aside.
-- **Should a rule be refused if its token's own version is outside its range,** as in `token: "App/1", at_least: "2"`? We accept it, and it never matches. A range is only refused if `at_least` isn't before `below`. A blank bound is accepted too, as `0`.
 - **Should evidence list every repeat of a token?** We say yes, so a hostile string costs more for each identity that it matches. Listing one occurrence would shrink that, but change the evidence for `Chrome/1 Chrome/2`.
 - **Should the rule `PlayStation 5` match `PlayStation 5/2.26`?** It doesn't, since the rule's `5` is a version and the string's is a name. `PlayStation 5/` does. Nor does `V8` match `like V8`, where it's the version of `like`.
 
@@ -18,6 +17,7 @@
 7. A suffix makes a version earlier only if its first word is on README.md's list of pre-release words.
 8. Every string can be parsed, however broken it is, and none of its words is dropped.
 9. No string can crash or hang the caller, or cost more than README.md says.
+10. A table is refused only for a mistake that README.md lists, whatever its order.
 
 ## Other rules
 Parsing:

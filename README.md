@@ -38,7 +38,11 @@ A number after a name is read as its version. If the number is part of the name,
 
 An `Imitation` says that one identity imitates another of its kind, and so wins when both match. That carries along a chain: if Edge imitates Chrome, and Chrome imitates Safari, Edge wins over Safari too.
 
-`Table(rules, imitations)` fails with `BadRule` for a blank name, a blank token or an empty range, with `UnknownName` if an imitation names an identity that has no rule, and with `CircularImitation` if imitations form a circle.
+`Table(rules, imitations)` fails with `UnknownName` if an imitation names an identity that has no rule, and with `CircularImitation` if imitations form a circle. It fails with `BadRule`, which names the rule and its `flaw`, for:
+- a blank name, or a blank token, even in `also` or `:from`,
+- an `at_least` or a `below` that has no digit and no letter, such as `""` or `"*"` (every character outside ASCII is a letter),
+- an empty range, whose `at_least` isn't before its `below`, or
+- a `token` whose last word has a version that's outside the rule's range, as in `token: "App/1", at_least: "2"`.
 
 ## The answer
 `identify(text)` returns a `Report`, whose `client`, `engine` and `platform` are each a `Finding`:
@@ -88,7 +92,8 @@ Building a table slows with the square of its imitations. It takes 0.2 s if 10,0
 - An identity's evidence is just the tokens that its matching rules use, in the string's order. Its version is the highest that they read, and of equal ones the first.
 - Every list of names is sorted by bytes, with no repeats.
 - Reordering or repeating rules and imitations changes neither the report nor whether the table is accepted.
-- A table is accepted unless it has a blank name, a blank token, a range whose `at_least` isn't before its `below`, an imitation of or by a name with no rule, or a circle.
+- A table is refused exactly when it has one of the mistakes that are listed under "The table".
+- If an accepted rule has no `also`, and its token ends in a version, it matches that token.
 
 These proofs begin at the tokens that `parse` finds in the string and in the rules. They trust it for all that the next list doesn't cover.
 

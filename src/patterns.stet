@@ -60,6 +60,9 @@ pub fn Pattern.parse(text: Str) -> Pattern? {
 // The name that it begins with, in lower case.
 pub fn Pattern.first_name(self) -> Str { @words[0].name }
 
+// The version that its last word has to have, if any.
+pub fn Pattern.last_version(self) -> Version? { @words[@words.size - 1].version }
+
 // Whether the string has each of its names. This takes no longer if they're repeated.
 pub fn Pattern.could_occur(self, index: TokenIndex) -> Bool {
   claim if occurs(@source, index.tokens) { result }

@@ -2,14 +2,14 @@
 part proofs/rules
 
 import ./meaning {
-  Question, Role, covers, is_highest, is_hit, is_in_range, is_sorted_by_name, is_valid_rule,
-  last_of, occurs, occurs_at, reads_version, relies_on, rule_matches, tokens_of, uses_token,
-  version_of,
+  Question, Role, covers, has_digit_or_letter, is_highest, is_hit, is_in_range, is_sorted_by_name,
+  is_valid_rule, last_of, occurs, occurs_at, reads_version, relies_on, rule_matches, tokens_of,
+  uses_token, version_of,
 }
 import ./patterns { Occurrence, Pattern, SharedToken, TokenIndex }
 import ./ranking { is_named }
 import ./syntax { Token }
-import ./version { Version }
+import ./version { Version, is_all_punctuation }
 
 pub type Kind = client | engine | platform
 
@@ -38,10 +38,12 @@ pub data Identity {
 }
 
 // Each of these is a mistake that would otherwise leave a rule silently useless.
-pub table Flaw | description: Str {
-  blank_name   | "has a blank name"
-  blank_token  | "has a blank token"
-  empty_range  | "allows no version"
+pub table Flaw       | description: Str {
+  blank_name         | "has a blank name"
+  blank_token        | "has a blank token"
+  empty_range        | "allows no version"
+  blank_bound        | "has an at_least or a below with no digit and no letter"
+  token_out_of_range | "has a token whose version is outside the rule's range"
 }
 
 pub data BadRule { rule: Rule, flaw: Flaw }
@@ -229,11 +231,11 @@ fn Matcher.new(rule: Rule) -> Matcher fails Flaw {
 
   if rule.name.is_blank() { fail :blank_name }
 
-  at_least = rule.at_least.map(text => Version(text))
-  below = rule.below.map(text => Version(text))
+  at_least = rule.at_least.map(text => parse_bound(text))
+  below = rule.below.map(text => parse_bound(text))
   if at_least is some(low) and below is some(high) and low.is_at_least(high) { fail :empty_range }
 
-  Matcher {
+  matcher = Matcher {
     name: rule.name,
     token: parse_pattern(rule.token),
     also: rule.also.map(text => parse_pattern(text)),
@@ -246,6 +248,18 @@ fn Matcher.new(rule: Rule) -> Matcher fails Flaw {
     },
     rule: proof_only(rule),
   }
+
+  written = matcher.token.last_version()
+  if written is not none and not matcher.allows(written) { fail :token_out_of_range }
+  matcher
+}
+
+// Any text is a version, so a setting that was left blank would otherwise be read as 0.
+fn parse_bound(text: Str) -> Version {
+  claim succeeds == has_digit_or_letter(text)
+
+  if is_all_punctuation(text) { fail Flaw.blank_bound }
+  Version(text)
 }
 
 fn parse_pattern(text: Str) -> Pattern {
@@ -274,7 +288,7 @@ fn Matcher.support_in(self, index: TokenIndex) -> Support? {
     every at: Size { support.versions.has(at) == reads_version(@rule, tokens, at) }
   }
 
-  hits = @token.find_all(index).filter(hit => @allows(index.tokens[hit.last]))
+  hits = @token.find_all(index).filter(hit => @allows(index.tokens[hit.last].version))
   prove every hit in hits {
     is_hit(@rule, tokens, hit.first) and hit.last == last_of(@rule.token, hit.first)
   }
@@ -330,10 +344,10 @@ fn Matcher.support_in(self, index: TokenIndex) -> Support? {
 }
 
 // A token with no version is outside every range.
-fn Matcher.allows(self, token: Token) -> Bool {
-  claim result == is_in_range(@rule, token.version)
+fn Matcher.allows(self, found: Version?) -> Bool {
+  claim result == is_in_range(@rule, found)
 
-  version = token.version else return @at_least is none and @below is none
+  version = found else return @at_least is none and @below is none
   if @at_least is some(low) and version.is_before(low) { return false }
   if @below is some(high) and version.is_at_least(high) { return false }
   true

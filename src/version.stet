@@ -38,6 +38,9 @@ pub fn Version.new(text: Str) -> Version {
   Version { spelling: text, key: sort_key(parts), parts: proof_only(parts) }
 }
 
+// Whether a text has no digit and no letter. As a version, it equals 0.
+pub fn is_all_punctuation(text: Str) -> Bool { text.bytes.skip(0, punctuation) == text.size }
+
 // The first part that differs decides. A word that marks a pre-release comes first, then the end of
 // a version, then any other word, and then a number, as in 4.0b2, 4, 4.0esr and 4.0.1.
 pub fn Version.is_before(self, other: Version) -> Bool {
