@@ -76,6 +76,33 @@ test "real clients are told from those that they imitate" {
   expect summary(text.replace(each("(", ")"), " ")) == expected
 }
 
+const android = "Mozilla/5.0 (Linux; Android 10; K)"
+const iphone = "Mozilla/5.0 (iPhone; CPU iPhone OS 17_2 like Mac OS X)"
+
+test "Edge and Firefox on phones win over the browsers that they imitate" {
+  (text, expected, set_aside) = each(
+    (
+      "{android} {webkit} Chrome/120.0.0.0 Mobile Safari/537.36 EdgA/120.0.2210.115",
+      "Edge 120.0.2210.115, Blink 120.0.0.0, Android 10",
+      "Chrome, Safari",
+    ),
+    (
+      "{iphone} {apple} FxiOS/121.0 Mobile/15E148 Safari/605.1.15",
+      "Firefox 121.0, WebKit 605.1.15, iOS 17_2",
+      "Safari",
+    ),
+    (
+      "{iphone} {apple} EdgiOS/120.0.2210.126 Version/17.0 Mobile/15E148 Safari/604.1",
+      "Edge 120.0.2210.126, WebKit 605.1.15, iOS 17_2",
+      "Safari",
+    ),
+  )
+
+  expect summary(text) == expected
+  client = Table(rules, imitations).identify(text).client
+  expect client.set_aside.map(entry => entry.identity.name).join(", ") == set_aside
+}
+
 test "two imitators of Chrome are reported together" {
   expect summary("Chrome/120 Safari/537 OPR/106 Edg/120") == "Edge 120 or Opera 106, Blink 120, "
 }
