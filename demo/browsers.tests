@@ -103,6 +103,35 @@ test "Edge and Firefox on phones win over the browsers that they imitate" {
   expect client.set_aside.map(entry => entry.identity.name).join(", ") == set_aside
 }
 
+type Browser = chrome | edge | firefox
+type Device = desktop | android_phone | iphone | ipad
+
+// What each browser sends from each device. A new case of either type needs its rows here.
+fn user_agent(browser: Browser, device: Device, version: Str) -> Text {
+  ios = if device == :ipad { "Mozilla/5.0 (iPad; CPU OS 17_2 like Mac OS X)" } else { iphone }
+  match (browser, device) {
+    (:chrome, :desktop) => "{windows} {webkit} Chrome/{version} Safari/537.36"
+    (:chrome, :android_phone) => "{android} {webkit} Chrome/{version} Mobile Safari/537.36"
+    (:chrome, :iphone | :ipad) => "{ios} {apple} CriOS/{version} Mobile/15E148 Safari/604.1"
+    (:edge, :desktop) => "{windows} {webkit} Chrome/120.0 Safari/537.36 Edg/{version}"
+    (:edge, :android_phone) => "{android} {webkit} Chrome/120.0 Mobile Safari/537.36 EdgA/{version}"
+    (:edge, :iphone | :ipad) =>
+      "{ios} {apple} EdgiOS/{version} Version/17.0 Mobile/15E148 Safari/604.1"
+    (:firefox, :desktop) =>
+      "Mozilla/5.0 (X11; Linux x86_64; rv:109.0) Gecko/20100101 Firefox/{version}"
+    (:firefox, :android_phone) =>
+      "Mozilla/5.0 (Android 14; Mobile; rv:109.0) Gecko/109.0 Firefox/{version}"
+    (:firefox, :iphone | :ipad) => "{ios} {apple} FxiOS/{version} Mobile/15E148 Safari/605.1.15"
+  }
+}
+
+test "a browser is named alone, with its own version, on every device" {
+  browser = each(Browser.all)
+  version = each("99.1", "121.0.3")
+  text = user_agent(browser, each(Device.all), version)
+  expect summary(text).cut(',').0.lower_ascii() == "{browser} {version}"
+}
+
 test "two imitators of Chrome are reported together" {
   expect summary("Chrome/120 Safari/537 OPR/106 Edg/120") == "Edge 120 or Opera 106, Blink 120, "
 }
