@@ -65,7 +65,7 @@ Only these words mark a pre-release, whole and in any ASCII case: `a`, `alpha`, 
 NOTES.md has the rules for odd strings and versions.
 
 ## The demo
-demo/browsers.stet is a table to start from. It's far from complete, so it takes Edge on Android for Chrome, and Firefox on iOS for Safari. Build the demo with `stet build demo/main.stet -o tmp/demo`.
+demo/browsers.stet is a table to start from. It's far from complete, and a client that it lacks is taken for the one that it imitates: Samsung Internet for Chrome, say, and Opera on iOS for Safari. Build the demo with `stet build demo/main.stet -o tmp/demo`.
 
     $ echo 'Mozilla/5.0 (Linux; Android 13) AppleWebKit/537.36 Chrome/120.0 Safari/537.36 OPR/79.2' | tmp/demo
     client: Opera 79.2 [OPR/79.2]
@@ -114,4 +114,4 @@ It's also proved that every call ends, and that none panics. All of the proofs a
 - Comments, with their nesting, remarks and products, and `products()`.
 - What a refusal says, and which rule or imitation it names. If a table has several mistakes, that may depend on its order.
 - How a hostile string's time and memory grow (tests/hostile.tests).
-- That the demo's table identifies a dozen real strings (demo/browsers.tests), and that with it, hostile strings of a megabyte take under 30 seconds (test/demo.sh).
+- That the demo's table identifies fifteen real strings, and Chrome, Edge and Firefox on a desktop, Android and iOS (demo/browsers.tests), and that with it, hostile strings of a megabyte take under 30 seconds (test/demo.sh).

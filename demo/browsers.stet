@@ -6,7 +6,10 @@ pub const rules: List<Rule> = [
   Rule { kind: :client, name: "Chrome", token: "CriOS" },
   Rule { kind: :client, name: "curl", token: "curl" },
   Rule { kind: :client, name: "Edge", token: "Edg" },
+  Rule { kind: :client, name: "Edge", token: "EdgA" },
+  Rule { kind: :client, name: "Edge", token: "EdgiOS" },
   Rule { kind: :client, name: "Firefox", token: "Firefox" },
+  Rule { kind: :client, name: "Firefox", token: "FxiOS" },
   Rule { kind: :client, name: "Googlebot", token: "Googlebot" },
   Rule { kind: :client, name: "Internet Explorer", token: "MSIE" },
   Rule { kind: :client, name: "Internet Explorer", token: "Trident", version: :from("rv") },
@@ -28,6 +31,7 @@ pub const rules: List<Rule> = [
 pub const imitations: List<Imitation> = [
   Imitation { kind: :client, name: "Chrome", imitates: "Safari" },
   Imitation { kind: :client, name: "Edge", imitates: "Chrome" },
+  Imitation { kind: :client, name: "Firefox", imitates: "Safari" },
   Imitation { kind: :client, name: "Googlebot", imitates: "Chrome" },
   Imitation { kind: :client, name: "Opera", imitates: "Chrome" },
   Imitation { kind: :client, name: "WebView", imitates: "Chrome" },
