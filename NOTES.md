@@ -1,11 +1,7 @@
 # Notes
 
 ## Open questions
-- **Does imitation carry through a client that didn't match?** We say yes. If Edge imitates Chrome and Chrome imitates Safari, then Edge wins over Safari even in a string with no Chrome token.
-- **What if clients imitate each other?** They can't each win over the other, so a table with such a circle is refused.
-- **Does "best-supported" mean that more tokens win?** We say no, since matches that the table doesn't rank are to be reported together. Only imitation sets a match aside.
-- **Should evidence list every repeat of a token?** We say yes, so a hostile string costs more for each identity that it matches. Listing one occurrence would shrink that, but change the evidence for `Chrome/1 Chrome/2`.
-- **Should the rule `PlayStation 5` match `PlayStation 5/2.26`?** It doesn't, since the rule's `5` is a version and the string's is a name. `PlayStation 5/` does. Nor does `V8` match `like V8`, where it's the version of `like`.
+None.
 
 ## Rules that must always hold
 1. A client that imitates another wins over it when both match. So does an engine or a platform.
@@ -34,8 +30,15 @@ Versions:
 
 Matching:
 - A version in a rule's token is not a prefix, so `Android 4` doesn't match `Android 4.4`. A range does that.
+- A number after a name is a version in a rule too, so `PlayStation 5/2.26` needs the rule `PlayStation 5/`. A version is never matched as a name, so `V8` doesn't match `like V8`.
 - A word of a rule's token that has no version matches one with any, so `Mobile Safari` matches `Mobile/15E148 Safari/604.1`.
 - If a rule's token has several words, its range and its own version are about the last.
 - A token with no version is outside every range.
+- Evidence lists every repeat of a token.
 - If an identity's rules find several versions, the highest is reported. Of equal ones, it's the first in the string.
 - An identity is its kind and its exact name. Every list of identities in an answer is sorted by the bytes of their names.
+
+Ranking:
+- Imitation carries along a chain, even through a client that didn't match. If Edge imitates Chrome and Chrome imitates Safari, then Edge wins over Safari in a string with no Chrome token.
+- A table whose imitations form a circle is refused, since its clients can't each win over the other.
+- More evidence breaks no tie. Only imitation sets a match aside.
