@@ -103,7 +103,7 @@ These proofs begin at the tokens that `parse` finds in the string and in the rul
 
 **Proved of versions,** for any text:
 - They're split and ordered by the rules above and in NOTES.md, which src/proofs/version.stet restates.
-- A suffix makes a version earlier only if its first word is on the list. Text that lengthens the last word or number, or turns `v` into `v0`, isn't a suffix.
+- A suffix makes a version earlier only if its first word is on the list. That leaves out text which lengthens the last word or number, or changes whether a leading `v` is ignored.
 - If two are written alike up to a number, the smaller whole number comes first, however many digits it has and whatever follows.
 - They fall into one order, and two are `==` exactly when neither is before the other.
 
