@@ -14,6 +14,9 @@ None.
 8. Every string can be parsed, however broken it is, and none of its words is dropped.
 9. No string can crash or hang the caller, or cost more than README.md says.
 10. A table is refused only for a mistake that README.md lists, whatever its order.
+11. No product goes unnoticed. It's listed as unexplained exactly when it's neither evidence nor harmless.
+12. A rule never matches a string that has one of its exceptions.
+13. Harmless tokens never change which identities are named or set aside, nor their versions or evidence.
 
 ## Other rules
 Parsing:
@@ -38,7 +41,20 @@ Matching:
 - If an identity's rules find several versions, the highest is reported. Of equal ones, it's the first in the string.
 - An identity is its kind and its exact name. Every list of identities in an answer is sorted by the bytes of their names.
 
+Stars and exceptions:
+- A star stands for any characters of one name, or none, at the name's start or end. A URL is all name, so `*bot` matches `+http://a.b/bot`.
+- A token is parsed before its stars are read. So in `Android 4*` and `rv:*` the star ends a name, and they're accepted, but they don't match `Android 4` or `rv:9`.
+- Only tokens have stars. In `at_least` and `below`, a star is punctuation, as in any version.
+- An exception stops its rule wherever it is in the string, even if the rule's token is somewhere else too. So `*bot` except `CUBOT` doesn't match `(CUBOT) bingbot/2`.
+- A rule doesn't need its `:from` token, so an exception may occur in that.
+
+Unexplained products:
+- A token in a comment is a product if a `/` follows its name, even with no version (`Zed/`). An address with no `://`, such as `a.b/c`, is one too.
+- A URL outside all comments is a product, and so is a token in square brackets there.
+- Evidence and harmless tokens explain just the tokens that they matched, and not others of the same name. An exception explains nothing.
+
 Ranking:
 - Imitation carries along a chain, even through a client that didn't match. If Edge imitates Chrome and Chrome imitates Safari, then Edge wins over Safari in a string with no Chrome token.
 - A table whose imitations form a circle is refused, since its clients can't each win over the other.
 - More evidence breaks no tie. Only imitation sets a match aside.
+- In the demo's table, curl isn't a browser, so it's reported together with a robot. Googlebot wins over Other robot, and so over every browser.
