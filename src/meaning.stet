@@ -24,9 +24,22 @@ pub spec fn shared(tokens: [Token]) -> [SharedToken] { tokens.map(token => Froze
 pub spec fn occurs_at(pattern: Str, tokens: [SharedToken], first: Int) -> Bool {
   words = tokens_of(pattern)
   0 <= first < first + words.size <= tokens.size and every at, word in words {
-    tokens[first + at].name.bytes.lower_ascii() == word.name.bytes.lower_ascii()
+    name_fits(word.name.bytes.lower_ascii(), tokens[first + at].name.bytes.lower_ascii())
       and (word.version is none or tokens[first + at].version == word.version)
       and (at == 0 or tokens[first + at].continues_phrase == word.continues_phrase)
+  }
+}
+
+// Whether a name has all that's written between the stars, with more only where there's a star.
+pub spec fn name_fits(written: [u8], name: [u8]) -> Bool {
+  opaque
+
+  start = if written.first() == '*' { 1 } else { 0 }
+  end = if written.size > start and written.last() == '*' { written.size - 1 } else { written.size }
+  any at in 0..name.size + 1 {
+    appears_at(name, written[start..end], at)
+      and (at == 0 or start > 0)
+      and (at + end - start == name.size or end < written.size)
   }
 }
 

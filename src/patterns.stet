@@ -1,5 +1,5 @@
 // Finds the tokens that a rule asks for.
-import ./meaning { occurs, occurs_at, shared, tokens_of }
+import ./meaning { name_fits, occurs, occurs_at, shared, tokens_of }
 import ./syntax { Token }
 import ./version { Version }
 
@@ -31,7 +31,7 @@ pub fn TokenIndex.new(take tokens: List<Token>) -> TokenIndex {
   TokenIndex { tokens: frozen, positions }
 }
 
-// One or more tokens in a row, such as "Chrome" or "Windows NT 6.1".
+// One or more tokens in a row, such as "Chrome", "*bot" or "Windows NT 6.1".
 pub type Pattern { words: List<Word>, pub readonly source: ProofOnly<Text> } where words.size > 0
   claim @words.size == tokens_of(@source).size
   claim every at, token in tokens_of(@source) {
@@ -41,6 +41,27 @@ pub type Pattern { words: List<Word>, pub readonly source: ProofOnly<Text> } whe
   }
 
 type Word { name: Text, version: Version?, continues_phrase: Bool }
+
+fn Word.has_star(self) -> Bool { @name.bytes is ['*', ..] | [.., '*'] }
+
+// The name has to be in lower case, as the word's is.
+fn Word.fits(self, name: [u8]) -> Bool {
+  claim result == name_fits(@name.bytes, name)
+
+  written = @name.bytes
+  match written {
+    ['*', .., '*'] => name.contains(written[1..written.size - 1])
+    ['*', ..] => name.ends_with(written[1..])
+    [.., '*'] => name.starts_with(written[..written.size - 1])
+    else => name == written
+  }
+}
+
+fn Word.fits_any_case(self, name: Str) -> Bool {
+  claim result == name_fits(@name.bytes, name.bytes.lower_ascii())
+
+  if @has_star() { @fits(name.bytes.lower_ascii()) } else { name.equals_no_case_ascii(@name) }
+}
 
 // A pattern is read just as a user-agent string is, so it can be copied out of one. Returns none if
 // the text has no tokens.
@@ -57,8 +78,10 @@ pub fn Pattern.parse(text: Str) -> Pattern? {
   if words.is_empty() { none } else { Pattern { words, source: proof_only(text) } }
 }
 
-// The name that it begins with, in lower case.
-pub fn Pattern.first_name(self) -> Str { @words[0].name }
+// The name that it begins with, in lower case. It's none if a star lets it begin with others.
+pub fn Pattern.first_name(self) -> Str? {
+  if @words[0].has_star() { none } else { @words[0].name }
+}
 
 // The version that its last word has to have, if any.
 pub fn Pattern.last_version(self) -> Version? { @words[@words.size - 1].version }
@@ -67,7 +90,13 @@ pub fn Pattern.last_version(self) -> Version? { @words[@words.size - 1].version 
 pub fn Pattern.could_occur(self, index: TokenIndex) -> Bool {
   claim if occurs(@source, index.tokens) { result }
 
-  @words.all(word => index.positions.has(word.name))
+  @words.all(word => {
+    if word.has_star() {
+      index.positions.any((name, _) => word.fits(name))
+    } else {
+      index.positions.has(word.name)
+    }
+  })
 }
 
 // The positions of the first and last tokens that a pattern matched.
@@ -86,7 +115,19 @@ pub fn Pattern.find_all(self, index: TokenIndex) -> List<Occurrence> {
     }
   }
 
-  starts = index.positions.get(@first_name()) else return []
+  if @first_name() is some(name) {
+    return @find_from(index.positions.get(name) else return [], index)
+  }
+
+  var starts = List<Size>()
+  for name, positions in index.positions {
+    if @words[0].fits(name) { starts.extend(positions) }
+  }
+
+  @find_from(starts, index)
+}
+
+fn Pattern.find_from(self, starts: [Size], index: TokenIndex) -> List<Occurrence> {
   var found = List<Occurrence>()
   for at, first in starts {
     invariant every done in starts[..at] {
@@ -110,7 +151,7 @@ fn Pattern.matches(self, run: [SharedToken]) -> Bool {
 
   for at, word in @words {
     token = run[at]
-    if not token.name.equals_no_case_ascii(word.name) { return false }
+    if not word.fits_any_case(token.name) { return false }
     if word.version is not none and token.version != word.version { return false }
     if at > 0 and token.continues_phrase != word.continues_phrase { return false }
   }

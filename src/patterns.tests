@@ -38,6 +38,30 @@ test "a number is a version in a pattern, unless a slash makes it a name" {
   expect find("PlayStation 4", "(PlayStation 4 5.05)") == [(0, 0)]
 }
 
+test "a star stands for any characters at that end of a name, or none" {
+  text = "bingBOT Bot robots Botany bo"
+  expect find("*bot", text) == [(0, 0), (1, 1)]
+  expect find("bot*", text) == [(1, 1), (3, 3)]
+  expect find("*BOT*", text) == [(0, 0), (1, 1), (2, 2), (3, 3)]
+  expect find("*é", "café cafÉ") == [(0, 0)]
+}
+
+test "a star doesn't reach into a version or another token" {
+  expect find(each("*bot", "*bot*"), each("App/1bot", "App 1.bot", "bo t", "b/ot")).is_empty()
+  expect find("App*", "App/1 Kit") == [(0, 0)]
+  expect find("a *c", "a b c").is_empty()
+}
+
+test "a star works in any word of a pattern, with a version or without" {
+  expect find("Zed* *OS/2 *x*", "ZedKit MyOS/2.0 AXE zed os 2 x") == [(0, 2), (3, 5)]
+  expect find("Zed* *OS/2", each("ZedKit MyOS/3", "ZedKit; MyOS/2", "MyZed OS/2")).is_empty()
+}
+
+test "a star in a string is an ordinary character" {
+  expect find(each("bingbot", "bot", "bot*"), "* *bot b*").is_empty()
+  expect find("*bot", "a*bot *") == [(0, 0)]
+}
+
 test "a pattern needs a token" { expect Pattern.parse(each("", " ", "(;)")) is none }
 
 test "any string with a token matches itself" (text: Text) {

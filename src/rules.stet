@@ -17,7 +17,7 @@ pub type Kind = client | engine | platform
 pub data Rule {
   kind: Kind,
   name: Text,
-  token: Text,  // As it's written in a string, such as "Edg", "Mac OS X" or "Trident/7.0".
+  token: Text,  // As it's written in a string, such as "Edg", "Mac OS X", "Trident/7.0" or "*bot".
   also: List<Text> = [],  // Other tokens that all have to be there.
   at_least: Text? = none,  // The lowest version that `token` may have.
   below: Text? = none,  // The first version that's too high.
@@ -58,6 +58,7 @@ BadRule is Shown {
 // those that it could match.
 pub type RuleSet {
   matchers: Map<Text, List<Matcher>>,
+  starred: List<Matcher>,  // Those whose first name has a star, which every string has to try.
   pub readonly kind: ProofOnly<Kind>,
   pub readonly rules: ProofOnly<List<Rule>>,
 }
@@ -77,7 +78,7 @@ pub fn RuleSet.new(kind: Kind, rules: [Rule]) -> RuleSet fails BadRule {
 
   claim if succeeds { result.kind == kind and identical(result.rules, rules) }
 
-  var matchers = Map<Text, List<Matcher>>()
+  var matchers = Map<Text, List<Matcher>>(), starred = List<Matcher>()
   for at, rule in rules {
     invariant every done in rules[..at] {
       if done.kind == kind { holds(matchers, done) }
@@ -85,10 +86,13 @@ pub fn RuleSet.new(kind: Kind, rules: [Rule]) -> RuleSet fails BadRule {
 
     if rule.kind != kind { continue }
     matcher = Matcher(rule) catch flaw { fail BadRule { rule, flaw } }
-    matchers.get_or_insert(matcher.token.first_name(), []).push(matcher)
+    match matcher.token.first_name() {
+      some(name) => matchers.get_or_insert(name, []).push(matcher)
+      none => starred.push(matcher)
+    }
   }
 
-  RuleSet { matchers, kind: proof_only(kind), rules: proof_only(rules) }
+  RuleSet { matchers, starred, kind: proof_only(kind), rules: proof_only(rules) }
 }
 
 // Returns each identity that matches, sorted by name so that the rules' order can't show.
@@ -172,6 +176,10 @@ fn RuleSet.candidates_in(self, index: TokenIndex) -> Map<Text, List<read Matcher
     every matcher in filed { includes(candidates, matcher.rule, index.tokens) }
   } by {
     only_indexed_rules_match(matcher, index)
+  }
+
+  for matcher in @starred {
+    if matcher.could_match(index) { candidates.get_or_insert(matcher.name, []).push(matcher) }
   }
 
   candidates

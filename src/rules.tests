@@ -103,3 +103,25 @@ test "a bound is refused just when all of its characters are punctuation" {
     expect RuleSet(:client, [rule]) fails BadRule { .. }
   }
 }
+
+test "one rule with a star covers a family of clients" {
+  rules = [client("Robot", "*bot")]
+  expect matched(rules, "BingBOT/2.9 (x; bot 2.10) a*bot")
+    == ["Robot 2.10: BingBOT/2.9, bot 2.10, a*bot"]
+  expect matched(rules, each("robots/1", "App/1bot")).is_empty()
+}
+
+test "stars work with a range, and in a rule's other tokens" {
+  zed = Rule { ..client("Zed", "Zed* *OS"), at_least: "10", version: :from("*Version") }
+  expect matched([zed], "ZedKit MyOS/10 AppVersion/4") == ["Zed 4: ZedKit, MyOS/10, AppVersion/4"]
+  expect matched([zed], each("ZedKit MyOS/9 AppVersion/4", "ZedKit; MyOS/10")).is_empty()
+
+  app = Rule { ..client("App", "App"), also: ["*Kit*"] }
+  expect matched([app], "WebKit2/3 App/1") == ["App 1: WebKit2/3, App/1"]
+  expect matched([app], "Web/Kit App/1").is_empty()
+}
+
+test "of equal versions that a star finds, the first in the string is reported" {
+  expect matched([client("Robot", "*bot")], "abot bbot/2.0 abot/2")
+    == ["Robot 2.0: abot, bbot/2.0, abot/2"]
+}

@@ -3,7 +3,16 @@ import clientid { BadRule, CircularImitation, Identity, Imitation, Kind, Rule, T
 import random
 
 // With so few names and numbers, rules and strings often overlap.
-type Word = x | y | z
+table Word | text: Str {
+  x        | "x"
+  y        | "y"
+  z        | "z"
+  xyz      | "xyz"
+  x_first  | "x*"
+  y_inside | "*y*"
+  z_last   | "*z"
+}
+
 type Number = Int where 8 <= it <= 11
 
 // These are in the order of their bytes, which isn't that of their letters.
@@ -171,7 +180,7 @@ fn find(phrase: [ModelToken], tokens: [ModelToken]) -> List<Span> {
     var fits = true
     for at, wanted in phrase {
       found = tokens[first + at]
-      if found.word != wanted.word { fits = false }
+      if not name_fits(wanted.word.text, found.word.text) { fits = false }
       if wanted.version is some(number) and found.version != number { fits = false }
       if at > 0 and (found.gap == :space) != (wanted.gap == :space) { fits = false }
     }
@@ -180,6 +189,17 @@ fn find(phrase: [ModelToken], tokens: [ModelToken]) -> List<Span> {
   }
 
   spans
+}
+
+fn name_fits(wanted: Str, name: Str) -> Bool {
+  if wanted.is_empty() { return name.is_empty() }
+  if wanted[0] == '*' {
+    for skipped in 0..=name.size {
+      if name_fits(wanted[1..], name[skipped..]) { return true }
+    }
+  }
+
+  name.get(0) == wanted[0] and name_fits(wanted[1..], name[1..])
 }
 
 // Whether some version suits both its token and its range.
@@ -234,7 +254,7 @@ fn spell(tokens: [ModelToken]) -> Text {
   var text = ""
   for token in tokens {
     text.add(token.gap.text)
-    text.add(if token.is_respelled { token.word.name.upper_ascii() } else { token.word.name })
+    text.add(if token.is_respelled { token.word.text.upper_ascii() } else { token.word.text })
     if token.spell_version() is some(version) {
       text.add(if token.is_respelled { " {version}" } else { "/{version}" })
     }

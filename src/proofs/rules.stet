@@ -20,8 +20,8 @@ spec fn holds(matchers: Map<Text, List<Matcher>>, rule: Rule) -> Bool {
 
 // This is why a string only has to try the rules that are filed under its own names.
 proof fn only_indexed_rules_match(matcher: Matcher, index: TokenIndex) {
-  claim if rule_matches(matcher.rule, index.tokens) {
-    index.positions.has(matcher.token.first_name())
+  claim if rule_matches(matcher.rule, index.tokens) and matcher.token.first_name() is some(name) {
+    index.positions.has(name)
   }
 }
 
