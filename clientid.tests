@@ -95,3 +95,19 @@ test "a rule that only looks useless is accepted, and matches" {
   )
   expect Table([rule], []).identify(text).client.only()?.name == "App"
 }
+
+test "a rule with a misplaced star in any of its tokens is refused, with the reason" {
+  misplaced = "a star that isn't the first or the last character of a name"
+  (token, flaw) = each(
+    ("*", "a name that's only stars"),
+    ("**bot", misplaced),
+    ("Go*bot", misplaced),
+    ("Android 4.*", misplaced),
+  )
+  rule = each(
+    Rule { ..app, token },
+    Rule { ..app, also: ["Kit", token] },
+    Rule { ..app, version: :from(token) },
+  )
+  expect reason([rule], []) == "a rule for the client \"App\" has a token with {flaw}"
+}

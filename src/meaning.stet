@@ -231,15 +231,28 @@ pub spec fn is_valid_rule(rule: Rule) -> Bool {
   opaque
 
   not rule.name.is_blank()
-    and tokens_of(rule.token).size > 0
-    and (every pattern in rule.also { tokens_of(pattern).size > 0 })
-    and (if rule.version is :from(pattern) { tokens_of(pattern).size > 0 })
+    and is_valid_pattern(rule.token)
+    and (every pattern in rule.also { is_valid_pattern(pattern) })
+    and (if rule.version is :from(pattern) { is_valid_pattern(pattern) })
     and (if rule.at_least is some(text) { has_digit_or_letter(text) })
     and (if rule.below is some(text) { has_digit_or_letter(text) })
     and (written_version(rule) is none or is_in_range(rule, written_version(rule)))
     and if version_of(rule.at_least) is some(low) and version_of(rule.below) is some(high) {
       low.is_before(high)
     }
+}
+
+pub spec fn is_valid_pattern(pattern: Str) -> Bool {
+  tokens_of(pattern).size > 0 and every word in tokens_of(pattern) { has_valid_stars(word) }
+}
+
+// A star may only be the first or the last character of a name, and the name needs something else.
+pub spec fn has_valid_stars(word: Token) -> Bool {
+  opaque
+
+  (any byte in word.name.bytes { byte != '*' }) and every at, byte in word.text.bytes {
+    if byte == '*' { at == 0 or at == word.name.size - 1 }
+  }
 }
 
 // The version that's written on the last word of a rule's token, if there is one.

@@ -1,5 +1,7 @@
 // Finds the tokens that a rule asks for.
-import ./meaning { name_fits, occurs, occurs_at, shared, tokens_of }
+import ./meaning {
+  has_valid_stars, is_valid_pattern, name_fits, occurs, occurs_at, shared, tokens_of,
+}
 import ./syntax { Token }
 import ./version { Version }
 
@@ -63,19 +65,38 @@ fn Word.fits_any_case(self, name: Str) -> Bool {
   if @has_star() { @fits(name.bytes.lower_ascii()) } else { name.equals_no_case_ascii(@name) }
 }
 
-// A pattern is read just as a user-agent string is, so it can be copied out of one. Returns none if
-// the text has no tokens.
-pub fn Pattern.parse(text: Str) -> Pattern? {
-  claim (result is none) == (tokens_of(text).size == 0)
-  claim if result is some(pattern) { pattern.source == text }
+// Why a token that a table gives can't be used.
+pub table TokenFlaw | description: Str {
+  blank             | "is blank"
+  only_stars        | "has a name that's only stars"
+  misplaced_star    | "has a star that isn't the first or the last character of a name"
+}
 
-  words = syntax.parse(text).tokens.map(token => Word {
+// A pattern is read just as a user-agent string is, so it can be copied out of one.
+pub fn Pattern.parse(text: Str) -> Pattern fails TokenFlaw {
+  claim succeeds == is_valid_pattern(text)
+  claim if succeeds { result.source == text }
+
+  tokens = syntax.parse(text).tokens
+  if tokens.is_empty() { fail :blank }
+  for token in tokens { check_stars(token) }
+
+  words = tokens.map(token => Word {
     name: token.name.lower_ascii(),
     version: token.version,
     continues_phrase: token.continues_phrase,
   })
 
-  if words.is_empty() { none } else { Pattern { words, source: proof_only(text) } }
+  Pattern { words, source: proof_only(text) }
+}
+
+fn check_stars(token: Token) fails TokenFlaw {
+  claim succeeds == has_valid_stars(token)
+
+  if token.name.bytes.all(byte => byte == '*') { fail :only_stars }
+  for at, byte in token.text.bytes {
+    if byte == '*' and at != 0 and at != token.name.size - 1 { fail :misplaced_star }
+  }
 }
 
 // The name that it begins with, in lower case. It's none if a star lets it begin with others.

@@ -1,6 +1,6 @@
 fn find(pattern: Str, text: Str) -> List<(Int, Int)> {
-  parsed = Pattern.parse(pattern) else panic("the test's pattern has a token")
-  parsed.find_all(TokenIndex(syntax.parse(text).tokens))
+  Pattern.parse(pattern)
+    .find_all(TokenIndex(syntax.parse(text).tokens))
     .map(found => (Int(found.first), Int(found.last)))
 }
 
@@ -62,9 +62,26 @@ test "a star in a string is an ordinary character" {
   expect find("*bot", "a*bot *") == [(0, 0)]
 }
 
-test "a pattern needs a token" { expect Pattern.parse(each("", " ", "(;)")) is none }
+test "a pattern needs a token" { expect Pattern.parse(each("", " ", "(;)")) fails :blank }
 
-test "any string with a token matches itself" (text: Text) {
-  count = syntax.parse(text).tokens.size
-  if count > 0 { expect find(text, text) == [(0, count - 1)] }
+test "a star can only be at an end of a name that has something else" {
+  expect Pattern.parse(each("*", "**", "***", "*/1", "Android *", "* 1")) fails :only_stars
+  expect Pattern.parse(
+    each("Go*bot", "**bot", "bot**", "Android 4.*", "App/*", "App/*1 Kit")
+  ) fails :misplaced_star
+  expect Pattern.parse(each("*a*", "*a*/1", "a* 1", "a*/", "a*:1", "*é*", "(*a; b*)")) succeeds
+}
+
+test "any string with a token matches itself, unless it's refused for a star" (text: Text) {
+  tokens = syntax.parse(text).tokens
+  if tokens.any(has_bad_star) {
+    expect Pattern.parse(text) fails :only_stars | :misplaced_star
+  } else if tokens.size > 0 {
+    expect find(text, text) == [(0, tokens.size - 1)]
+  }
+}
+
+fn has_bad_star(token: Token) -> Bool {
+  inside = token.name.trim_prefix("*").trim_suffix("*")
+  inside.is_empty() or inside.has('*') or token.text[token.name.size..].has('*')
 }

@@ -3,8 +3,8 @@ part proofs/rules
 
 import ./meaning {
   Question, Role, covers, has_digit_or_letter, is_highest, is_hit, is_in_range, is_sorted_by_name,
-  is_valid_rule, last_of, occurs, occurs_at, reads_version, relies_on, rule_matches, tokens_of,
-  uses_token, version_of,
+  is_valid_pattern, is_valid_rule, last_of, occurs, occurs_at, reads_version, relies_on,
+  rule_matches, tokens_of, uses_token, version_of,
 }
 import ./patterns { Occurrence, Pattern, SharedToken, TokenIndex }
 import ./ranking { is_named }
@@ -44,6 +44,8 @@ pub table Flaw       | description: Str {
   empty_range        | "allows no version"
   blank_bound        | "has an at_least or a below with no digit and no letter"
   token_out_of_range | "has a token whose version is outside the rule's range"
+  only_stars         | "has a token with a name that's only stars"
+  misplaced_star     | "has a token with a star that isn't the first or the last character of a name"
 }
 
 pub data BadRule { rule: Rule, flaw: Flaw }
@@ -271,10 +273,16 @@ fn parse_bound(text: Str) -> Version {
 }
 
 fn parse_pattern(text: Str) -> Pattern {
-  claim succeeds == (tokens_of(text).size > 0)
+  claim succeeds == is_valid_pattern(text)
   claim if succeeds { result.source == text }
 
-  Pattern.parse(text) else fail Flaw.blank_token
+  Pattern.parse(text) catch flaw {
+    match flaw {
+      :blank => fail Flaw.blank_token
+      :only_stars => fail Flaw.only_stars
+      :misplaced_star => fail Flaw.misplaced_star
+    }
+  }
 }
 
 fn Matcher.could_match(self, index: TokenIndex) -> Bool {
