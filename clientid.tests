@@ -111,3 +111,39 @@ test "a rule with a misplaced star in any of its tokens is refused, with the rea
   )
   expect reason([rule], []) == "a rule for the client \"App\" has a token with {flaw}"
 }
+
+test "a blank exception, or one with a misplaced star, is refused, with the reason" {
+  (exception, flaw) = each(
+    ("", "a blank exception"),
+    ("(;)", "a blank exception"),
+    ("*", "a token with a name that's only stars"),
+    ("Kit/*", "a token with a star that isn't the first or the last character of a name"),
+  )
+  expect reason([Rule { ..app, exceptions: ["Test", exception] }], [])
+    == "a rule for the client \"App\" has {flaw}"
+}
+
+test "an exception that occurs in a token that the rule needs is refused, with the reason" {
+  rule = each(
+    Rule { ..app, token: "Googlebot", exceptions: ["*bot"] },
+    Rule { ..app, token: "*bot", exceptions: ["*ot"] },
+    Rule { ..app, token: "Mac OS X", exceptions: ["Test", "os x"] },
+    Rule { ..app, also: ["Kit/2"], exceptions: ["kit"] },
+    Rule { ..app, also: ["wv", "Kit/2"], exceptions: ["Kit/2.0"] },
+  )
+  expect reason([rule], [])
+    == `a rule for the client "App" could never match, since an exception occurs in a token that `
+      + "it needs"
+}
+
+test "an exception that only overlaps a rule's tokens is accepted, and the rule can match" {
+  (rule, text) = each(
+    (Rule { ..app, token: "*bot*", exceptions: ["*bot"] }, "robots"),
+    (Rule { ..app, token: "*bot", exceptions: ["bot"] }, "bingbot"),
+    (Rule { ..app, exceptions: ["App/2"] }, "App/1"),
+    (Rule { ..app, token: "Gecko", exceptions: ["like Gecko"] }, "Gecko"),
+    (Rule { ..app, also: ["Kit"], exceptions: ["App Kit"] }, "Kit App"),
+    (Rule { ..app, version: :from("Kit"), exceptions: ["Kit"] }, "App"),
+  )
+  expect Table([rule], []).identify(text).client.only()?.name == "App"
+}

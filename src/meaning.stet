@@ -47,7 +47,8 @@ pub spec fn rule_matches(rule: Rule, tokens: [SharedToken]) -> Bool {
   opaque
 
   (any first in 0..tokens.size { is_hit(rule, tokens, first) })
-    and every pattern in rule.also { occurs(pattern, tokens) }
+    and (every pattern in rule.also { occurs(pattern, tokens) })
+    and every pattern in rule.exceptions { not occurs(pattern, tokens) }
 }
 
 pub spec fn occurs(pattern: Str, tokens: [SharedToken]) -> Bool {
@@ -233,6 +234,8 @@ pub spec fn is_valid_rule(rule: Rule) -> Bool {
   not rule.name.is_blank()
     and is_valid_pattern(rule.token)
     and (every pattern in rule.also { is_valid_pattern(pattern) })
+    and (every pattern in rule.exceptions { is_valid_pattern(pattern) })
+    and not excepts_itself(rule)
     and (if rule.version is :from(pattern) { is_valid_pattern(pattern) })
     and (if rule.at_least is some(text) { has_digit_or_letter(text) })
     and (if rule.below is some(text) { has_digit_or_letter(text) })
@@ -240,6 +243,14 @@ pub spec fn is_valid_rule(rule: Rule) -> Bool {
     and if version_of(rule.at_least) is some(low) and version_of(rule.below) is some(high) {
       low.is_before(high)
     }
+}
+
+// Whether an exception occurs in a token that the rule needs, if that's read as a string.
+pub spec fn excepts_itself(rule: Rule) -> Bool {
+  any exception in rule.exceptions {
+    occurs(exception, tokens_of(rule.token))
+      or any needed in rule.also { occurs(exception, tokens_of(needed)) }
+  }
 }
 
 pub spec fn is_valid_pattern(pattern: Str) -> Bool {

@@ -120,6 +120,12 @@ pub fn Pattern.could_occur(self, index: TokenIndex) -> Bool {
   })
 }
 
+pub fn Pattern.occurs_in(self, index: TokenIndex) -> Bool {
+  claim result == occurs(@source, index.tokens)
+
+  @could_occur(index) and not @find_all(index).is_empty()
+}
+
 // The positions of the first and last tokens that a pattern matched.
 pub data Occurrence { first: Size, last: Size }
 

@@ -22,6 +22,7 @@ pub data Rule {
   at_least: Text? = none,  // The lowest version that `token` may have.
   below: Text? = none,  // The first version that's too high.
   version: VersionSource = :own,
+  exceptions: List<Text> = [],  // Tokens that stop this rule from matching, wherever they are.
 }
 
 // Where the identity's version is read.
@@ -46,6 +47,8 @@ pub table Flaw       | description: Str {
   token_out_of_range | "has a token whose version is outside the rule's range"
   only_stars         | "has a token with a name that's only stars"
   misplaced_star     | "has a token with a star that isn't the first or the last character of a name"
+  blank_exception    | "has a blank exception"
+  excepts_itself     | "could never match, since an exception occurs in a token that it needs"
 }
 
 pub data BadRule { rule: Rule, flaw: Flaw }
@@ -215,6 +218,7 @@ type Matcher {
   name: Text,
   token: Pattern,
   also: List<Pattern>,
+  exceptions: List<Pattern>,
   at_least: Version?,
   below: Version?,
   version: ParsedSource,
@@ -223,6 +227,8 @@ type Matcher {
   claim @name == @rule.name and @token.source == @rule.token
   claim @also.size == @rule.also.size
     and every at, pattern in @also { pattern.source == @rule.also[at] }
+  claim @exceptions.size == @rule.exceptions.size
+    and every at, pattern in @exceptions { pattern.source == @rule.exceptions[at] }
   claim identical(@at_least, version_of(@rule.at_least))
   claim identical(@below, version_of(@rule.below))
   claim (@at_least is none) == (@rule.at_least is none)
@@ -249,6 +255,7 @@ fn Matcher.new(rule: Rule) -> Matcher fails Flaw {
     name: rule.name,
     token: parse_pattern(rule.token),
     also: rule.also.map(text => parse_pattern(text)),
+    exceptions: rule.exceptions.map(text => parse_pattern(text, if_blank: :blank_exception)),
     at_least,
     below,
     version: match rule.version {
@@ -261,7 +268,24 @@ fn Matcher.new(rule: Rule) -> Matcher fails Flaw {
 
   written = matcher.token.last_version()
   if written is not none and not matcher.allows(written) { fail :token_out_of_range }
+  if matcher.excepts(rule.token) or rule.also.any(text => matcher.excepts(text)) {
+    fail :excepts_itself
+  }
+
   matcher
+}
+
+// Whether one of the rule's exceptions occurs in a token, if that's read as a string.
+fn Matcher.excepts(self, text: Str) -> Bool {
+  claim result == any exception in @rule.exceptions { occurs(exception, tokens_of(text)) }
+
+  not @exceptions.is_empty() and @has_exception_in(TokenIndex(syntax.parse(text).tokens))
+}
+
+fn Matcher.has_exception_in(self, index: TokenIndex) -> Bool {
+  claim result == any exception in @rule.exceptions { occurs(exception, index.tokens) }
+
+  @exceptions.any(pattern => pattern.occurs_in(index))
 }
 
 // Any text is a version, so a setting that was left blank would otherwise be read as 0.
@@ -272,13 +296,13 @@ fn parse_bound(text: Str) -> Version {
   Version(text)
 }
 
-fn parse_pattern(text: Str) -> Pattern {
+fn parse_pattern(text: Str, if_blank: Flaw = :blank_token) -> Pattern {
   claim succeeds == is_valid_pattern(text)
   claim if succeeds { result.source == text }
 
   Pattern.parse(text) catch flaw {
     match flaw {
-      :blank => fail Flaw.blank_token
+      :blank => fail if_blank
       :only_stars => fail Flaw.only_stars
       :misplaced_star => fail Flaw.misplaced_star
     }
@@ -303,6 +327,8 @@ fn Matcher.support_in(self, index: TokenIndex) -> Support? {
   claim if result is some(support) {
     every at: Size { support.versions.has(at) == reads_version(@rule, tokens, at) }
   }
+
+  if @has_exception_in(index) { return none }
 
   hits = @token.find_all(index).filter(hit => @allows(index.tokens[hit.last].version))
   prove every hit in hits {

@@ -125,3 +125,26 @@ test "of equal versions that a star finds, the first in the string is reported" 
   expect matched([client("Robot", "*bot")], "abot bbot/2.0 abot/2")
     == ["Robot 2.0: abot, bbot/2.0, abot/2"]
 }
+
+const app_and_lite: List<Rule> = [
+  Rule { kind: :client, name: "App", token: "App", exceptions: ["Test*", "Kit/2"] },
+  Rule { kind: :client, name: "App", token: "AppLite" },
+]
+
+test "an exception stops its rule wherever it is, and the identity's other rules carry on" {
+  expect matched(app_and_lite, "App/1 Kit/3") == ["App 1: App/1"]
+  expect matched(app_and_lite, each("App/1 Kit/2.0", "App/1 (a (Tester))", "test App")).is_empty()
+  expect matched(app_and_lite, "App/5 AppLite/1 Tester") == ["App 1: AppLite/1"]
+}
+
+test "a rule's range doesn't apply to its exceptions" {
+  rules = [Rule { ..client("App", "App"), at_least: "2", exceptions: ["Kit", "App/1"] }]
+  expect matched(rules, "App/2") == ["App 2: App/2"]
+  expect matched(rules, each("App/2 Kit/1", "App/2 Kit", "App/2 App/1")).is_empty()
+}
+
+test "an exception of several words needs them in a row" {
+  rules = [Rule { ..client("Gecko", "Gecko"), exceptions: ["like Gecko"] }]
+  expect matched(rules, "like; Gecko/1") == ["Gecko 1: Gecko/1"]
+  expect matched(rules, "Gecko/1 (like Gecko)").is_empty()
+}

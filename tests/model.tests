@@ -45,11 +45,13 @@ data ModelRule {
   at_least: Number?,
   below: Number?,
   source: ModelSource,
+  exceptions: Phrases,
 }
 
 // A random string seldom has a long phrase, so it also gets copies of the rules' phrases. Each of
-// their words keeps its version, or has it replaced by the one here.
-data Echo { rule: RuleIndex, versions: [Number?; 3] }
+// their words keeps its version, or has it replaced by the one here. If the rule has an exception
+// at that index, it's copied too.
+data Echo { rule: RuleIndex, versions: [Number?; 3], exception: RuleIndex }
 data Link { name: Name, imitates: Name }
 
 // The evidence is a list of offsets in the string.
@@ -118,7 +120,7 @@ test "a rule of two words matches as in the model, wherever the versions are" {
   for token in phrases {
     for (at_least, below) in ranges {
       for source in [ModelSource.own, :from(phrases[0])] {
-        rule = ModelRule { name: :a, token, also: [], at_least, below, source }
+        rule = ModelRule { name: :a, token, also: [], at_least, below, source, exceptions: [] }
         if not rule.can_match() {
           expect Table([rule.real(:client)], []) fails BadRule { .. }
           continue
@@ -202,8 +204,10 @@ fn name_fits(wanted: Str, name: Str) -> Bool {
   name.get(0) == wanted[0] and name_fits(wanted[1..], name[1..])
 }
 
-// Whether some version suits both its token and its range.
+// Whether no exception is in a token that it needs, and some version suits its token and its range.
 fn ModelRule.can_match(self) -> Bool {
+  if @is_stopped_by(@token) or @also.any(phrase => @is_stopped_by(phrase)) { return false }
+
   written = @token[@token.size - 1].version
   for number in 0..99 {
     if (written else number) == number and (@at_least else 0) <= number < (@below else 99) {
@@ -215,7 +219,13 @@ fn ModelRule.can_match(self) -> Bool {
 }
 
 fn ModelRule.matches(self, tokens: [ModelToken]) -> Bool {
-  @hits(tokens).size > 0 and @also.all(phrase => find(phrase, tokens).size > 0)
+  @hits(tokens).size > 0
+    and @also.all(phrase => find(phrase, tokens).size > 0)
+    and not @is_stopped_by(tokens)
+}
+
+fn ModelRule.is_stopped_by(self, tokens: [ModelToken]) -> Bool {
+  @exceptions.any(phrase => find(phrase, tokens).size > 0)
 }
 
 fn ModelRule.hits(self, tokens: [ModelToken]) -> List<Span> {
@@ -243,6 +253,7 @@ fn Echo.tokens(self, rules: [ModelRule]) -> List<ModelToken> {
   rule = rules[@rule]
   var tokens = rule.also.flat_map(phrase => copy phrase[..])
   if rule.source is :from(phrase) { tokens.extend(phrase) }
+  if rule.exceptions.get(@exception) is some(phrase) { tokens.extend(phrase) }
   for at, token in rule.token {
     tokens.push(ModelToken { ..token, version: @versions[at] else token.version })
   }
@@ -280,6 +291,7 @@ fn ModelRule.real(self, kind: Kind) -> Rule {
       :from(phrase) => :from(spell(phrase))
       :unknown => :unknown
     },
+    exceptions: @exceptions.map(phrase => spell(phrase)),
   }
 }
 
