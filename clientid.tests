@@ -147,3 +147,46 @@ test "an exception that only overlaps a rule's tokens is accepted, and the rule 
   )
   expect Table([rule], []).identify(text).client.only()?.name == "App"
 }
+
+fn unexplained(known: Table, text: Str) -> List<Text> {
+  known.identify(text).unexplained.map(token => token.text)
+}
+
+test "a product is a token outside all comments, or one whose name has a slash after it" {
+  nothing = Table([], [])
+  expect unexplained(nothing, "a Kit 2 rv:9 http://a.b/c [b/1] a")
+    == ["a", "Kit 2", "rv:9", "http://a.b/c", "b/1", "a"]
+  expect unexplained(nothing, "(a; Pixel 7; rv:9; +http://a.b/c; /c; Zed/1 (Zed/; a.b/c) b")
+    == ["Zed/1", "Zed/", "a.b/c"]
+}
+
+test "an unexplained product has its text, name, version and offset" {
+  [kit] = Table([app], []).identify("App/1 Kit  2.0").unexplained else panic("one is left over")
+  expect kit.text == "Kit  2.0" and kit.name == "Kit" and kit.version == Version("2")
+  expect kit.start == 6
+}
+
+test "evidence of any kind is explained, whether its match is named or set aside" {
+  known = Table(some_rules, [edge_imitates_chrome])
+  expect unexplained(known, "Windows NT/10 Chrome/9 Zed/1 Edg/1 NT") == ["Zed/1", "NT"]
+  expect unexplained(Table(some_rules[2..], []), "Chrome/9 Chrome/30") == ["Chrome/9"]
+}
+
+test "what a star matches is explained, and what it misses isn't" {
+  known = Table([Rule { ..app, token: "*bot" }], [])
+  expect unexplained(known, "BingBOT/2.9 (x; bot 2.10) a*bot").is_empty()
+  missed = each("robots/1", "App/1bot")
+  expect unexplained(known, missed) == [missed]
+}
+
+test "a rule that doesn't match explains none of its tokens" {
+  zed = Rule { ..app, token: "Zed* *OS", at_least: "10", version: :from("*Version") }
+  known = Table([zed], [])
+  expect unexplained(known, "ZedKit MyOS/10 AppVersion/4").is_empty()
+  expect unexplained(known, "ZedKit MyOS/9 AppVersion/4") == ["ZedKit", "MyOS/9", "AppVersion/4"]
+}
+
+test "an exception is unexplained, and so is the token of the rule that it stopped" {
+  rules = [Rule { ..app, exceptions: ["Test*", "Kit/2"] }, Rule { ..app, token: "AppLite" }]
+  expect unexplained(Table(rules, []), "App/5 AppLite/1 Tester") == ["App/5", "Tester"]
+}

@@ -1,10 +1,11 @@
 // The caller's table, and the answer that it gives for a string.
 import ./findings { Finding }
 import ./meaning { ask, has_rules_for, imitates, is_sorted_by_name, is_valid_table }
-import ./patterns { TokenIndex }
+import ./patterns { SharedToken, TokenIndex }
 import ./ranking { CircularImitation, Imitation, Ranking, is_named }
 import ./rules { BadRule, Identity, Kind, Rule, RuleSet }
 import ./syntax
+import ./unexplained { Explained }
 
 // Rules and imitations that have been checked and indexed. Build one, and use it for every string.
 pub type Table {
@@ -26,7 +27,12 @@ type Section { rule_set: RuleSet, order: Ranking, imitations: ProofOnly<List<Imi
     }
   }
 
-pub data Report { client: Finding, engine: Finding, platform: Finding }
+pub data Report {
+  client: Finding,
+  engine: Finding,
+  platform: Finding,
+  unexplained: List<SharedToken>,  // The products that aren't evidence, in the string's order.
+}
 
 pub fn Report.of(self, kind: Kind) -> read Finding {
   // The other claims read a report through this method, and callers may read its fields.
@@ -94,11 +100,15 @@ pub fn Table.identify(self, text: Str) -> Report {
   claim every kind: Kind { has_real_evidence(result.of(kind), text) }
 
   index = TokenIndex(tokens_in(text))
-  Report {
-    client: @clients.find(index),
-    engine: @engines.find(index),
-    platform: @platforms.find(index),
-  }
+  client = @clients.find(index)
+  engine = @engines.find(index)
+  platform = @platforms.find(index)
+
+  var explained = Explained()
+  explained.add_matches(client)
+  explained.add_matches(engine)
+  explained.add_matches(platform)
+  Report { client, engine, platform, unexplained: explained.other_products(index.tokens) }
 }
 
 // The comments are freed before the tokens are indexed.

@@ -95,6 +95,7 @@ test "the answer is the model's, in any order of the table" (
   expect report.of(kind).set_aside.map(entry => as_match(entry.identity, entry.imitated_by))
     == expected.filter(found => not found.imitated_by.is_empty())
   expect Kind.all.all(other => other == kind or report.of(other).best.is_empty())
+  expect report.unexplained.map(token => Int(token.start)) == model_unexplained(expected, tokens)
 
   var rng = random.new(seed)
   rng.shuffle(edit rules)
@@ -146,9 +147,7 @@ fn model_matches(rules: [ModelRule], links: [Link], tokens: [ModelToken]) -> Lis
 
     var evidence = List<Int>(), highest = 0, version: Text? = none
     for at, token in tokens {
-      if used.any(span => span.first <= at <= span.last) {
-        evidence.push(spell(tokens[..at]).size + token.gap.text.size)
-      }
+      if used.any(span => span.first <= at <= span.last) { evidence.push(offset_of(tokens, at)) }
 
       if token.version is some(number)
           and number > highest
@@ -161,6 +160,21 @@ fn model_matches(rules: [ModelRule], links: [Link], tokens: [ModelToken]) -> Lis
     imitated_by = names.filter(other => leads_to(links, other, name)).map(other => "{other.text}")
     Match { name: name.text, version, evidence, imitated_by }
   })
+}
+
+// The offsets of the products that aren't evidence.
+fn model_unexplained(matches: [Match], tokens: [ModelToken]) -> List<Int> {
+  var offsets = List<Int>(), depth = 0
+  for at, token in tokens {
+    if token.gap == :open { depth += 1 }
+    if token.gap == :close and depth > 0 { depth -= 1 }
+
+    offset = offset_of(tokens, at)
+    is_product = depth == 0 or token.version is not none and not token.is_respelled
+    if is_product and not matches.any(found => found.evidence.has(offset)) { offsets.push(offset) }
+  }
+
+  offsets
 }
 
 fn leads_to(links: [Link], from: Name, to: Name) -> Bool {
@@ -272,6 +286,10 @@ fn spell(tokens: [ModelToken]) -> Text {
   }
 
   text
+}
+
+fn offset_of(tokens: [ModelToken], at: Int) -> Int {
+  spell(tokens[..at]).size + tokens[at].gap.text.size
 }
 
 fn ModelToken.spell_version(self) -> Text? {

@@ -1,0 +1,29 @@
+// Finds the products that the table doesn't account for.
+import ./findings { Finding }
+import ./patterns { SharedToken }
+import ./rules { Identity }
+import ./syntax { Token }
+
+// The tokens of one string that are accounted for, by their offsets.
+pub type Explained { offsets: Set<Size> }
+
+pub fn Explained.new() -> Explained { Explained { offsets: Set() } }
+
+// A match explains its evidence, whether it's named or set aside.
+pub fn Explained.add_matches(edit self, finding: Finding) {
+  for identity in finding.best { @add_evidence(identity) }
+  for entry in finding.set_aside { @add_evidence(entry.identity) }
+}
+
+fn Explained.add_evidence(edit self, identity: Identity) {
+  for token in identity.evidence { @offsets.add(token.start) }
+}
+
+pub fn Explained.other_products(self, tokens: [SharedToken]) -> List<SharedToken> {
+  tokens.filter(token => is_product(token) and not @offsets.has(token.start))
+}
+
+// Most words in a comment describe a device, so one only counts if it's written like "Zed/1".
+fn is_product(token: Token) -> Bool {
+  token.comment is none or token.text.get(token.name.size) == '/'
+}
