@@ -8,6 +8,7 @@ must not panic
 must terminate
 
 import ./src/findings
+import ./src/patterns
 import ./src/ranking
 import ./src/rules
 import ./src/syntax
@@ -26,7 +27,7 @@ pub type Token = syntax.Token
 pub type Comment = syntax.Comment
 pub type Version = version.Version
 
-// What the caller supplies, as in `Table(rules, imitations).identify(text)`.
+// What the caller supplies, as in `Table(rules, imitations).with_harmless(tokens).identify(text)`.
 pub type Table = tables.Table
 pub type Rule = rules.Rule
 pub type Kind = rules.Kind
@@ -42,5 +43,7 @@ pub type SetAside = findings.SetAside
 // Why a table may be refused.
 pub type BadRule = rules.BadRule
 pub type Flaw = rules.Flaw
+pub type BadHarmlessToken = tables.BadHarmlessToken
+pub type TokenFlaw = patterns.TokenFlaw
 pub type UnknownName = tables.UnknownName
 pub type CircularImitation = ranking.CircularImitation

@@ -190,3 +190,53 @@ test "an exception is unexplained, and so is the token of the rule that it stopp
   rules = [Rule { ..app, exceptions: ["Test*", "Kit/2"] }, Rule { ..app, token: "AppLite" }]
   expect unexplained(Table(rules, []), "App/5 AppLite/1 Tester") == ["App/5", "Tester"]
 }
+
+test "a harmless token explains just its own occurrences, and doesn't change who is named" {
+  text = "Mozilla/5.0 (Pixel 7; rv:9; Zed/1; http://a.b/c) App/1 App/2 like Gecko like Zed/1 "
+    + "Mozilla/4.0"
+  known = Table([Rule { ..app, at_least: "2" }], [])
+  report = known.with_harmless(["Mozilla/5", "like Gecko"]).identify(text)
+  expect report.unexplained.map(token => (token.text, token.start))
+    == [("Zed/1", 28), ("App/1", 49), ("like", 72), ("Zed/1", 77), ("Mozilla/4.0", 83)]
+
+  quieter = known.with_harmless(["Mozilla/5", "like Gecko", "App"]).identify(text)
+  expect quieter.unexplained.map(token => token.start) == [28, 72, 77, 83]
+  expect quieter.client == report.client
+
+  client = quieter.client.only() else panic("one client is named")
+  expect client.name == "App" and client.version == Version("2")
+  expect client.evidence.map(token => token.text) == ["App/2"]
+}
+
+test "a harmless token may have stars, and an exception that's harmless still stops its rule" {
+  known = Table([Rule { ..app, exceptions: ["Tester"] }], []).with_harmless(["test*", "a *Kit/2"])
+  expect unexplained(known, "App TESTER A WebKit/2.0 a WebKit/3") == ["App", "a", "WebKit/3"]
+}
+
+test "a second list of harmless tokens replaces the first" {
+  expect unexplained(Table([], []).with_harmless(["a"]).with_harmless(["b"]), "a b") == ["a"]
+}
+
+test "a bad harmless token is refused, with the reason" {
+  (token, flaw) = each(
+    ("()", "is blank"),
+    ("", "is blank"),
+    ("like *", "has a name that's only stars"),
+    ("App/*", "has a star that isn't the first or the last character of a name"),
+  )
+  _ = Table([app], []).with_harmless(["Mozilla", token]) catch e {
+    expect "{e}" == "the harmless token \"{token}\" {flaw}"
+    return
+  }
+
+  panic("the table was accepted")
+}
+
+// A caller that lists the failures of `Table(rules, imitations)` has to keep compiling.
+fn plain_table(rules: [Rule]) -> Table fails BadRule | UnknownName | CircularImitation {
+  Table(rules, [])
+}
+
+test "a table has no harmless tokens unless it's given some" {
+  expect unexplained(plain_table([app]), "Mozilla/5.0 App/1") == ["Mozilla/5.0"]
+}

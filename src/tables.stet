@@ -1,7 +1,7 @@
 // The caller's table, and the answer that it gives for a string.
 import ./findings { Finding }
 import ./meaning { ask, has_rules_for, imitates, is_sorted_by_name, is_valid_table }
-import ./patterns { SharedToken, TokenIndex }
+import ./patterns { Pattern, SharedToken, TokenFlaw, TokenIndex }
 import ./ranking { CircularImitation, Imitation, Ranking, is_named }
 import ./rules { BadRule, Identity, Kind, Rule, RuleSet }
 import ./syntax
@@ -12,6 +12,7 @@ pub type Table {
   clients: Section,
   engines: Section,
   platforms: Section,
+  harmless: List<Pattern>,
   rules: ProofOnly<List<Rule>>,
   imitations: ProofOnly<List<Imitation>>,
 }
@@ -31,7 +32,7 @@ pub data Report {
   client: Finding,
   engine: Finding,
   platform: Finding,
-  unexplained: List<SharedToken>,  // The products that aren't evidence, in the string's order.
+  unexplained: List<SharedToken>,  // The products that are neither evidence nor harmless, in order.
 }
 
 pub fn Report.of(self, kind: Kind) -> read Finding {
@@ -55,6 +56,12 @@ UnknownName is Shown {
   fn text(self) -> Text {
     "an imitation names the {@kind} \"{@name}\", which has no rule"
   }
+}
+
+pub data BadHarmlessToken { token: Text, flaw: TokenFlaw }
+
+BadHarmlessToken is Shown {
+  fn text(self) -> Text { "the harmless token \"{@token}\" {@flaw.description}" }
 }
 
 // The order of the rules and of the imitations makes no difference to any answer.
@@ -85,9 +92,20 @@ pub fn Table.new(rules: [Rule], imitations: [Imitation]) -> Table
     clients: Section(:client, rules, imitations),
     engines: Section(:engine, rules, imitations),
     platforms: Section(:platform, rules, imitations),
+    harmless: [],
     rules: proof_only(rules),
     imitations: proof_only(imitations),
   }
+}
+
+// Returns the table with these as its harmless tokens, which are never listed as unexplained.
+// They aren't a parameter of `new`, so that its callers have no new failure to handle.
+pub fn Table.with_harmless(take self, tokens: [Text]) -> Table fails BadHarmlessToken {
+  Table { ..self, harmless: tokens.map(token => parse_harmless(token)) }
+}
+
+fn parse_harmless(token: Str) -> Pattern {
+  Pattern.parse(token) catch flaw { fail BadHarmlessToken { token, flaw } }
 }
 
 // Names the best-supported client, engine and platform in a user-agent string.
@@ -108,6 +126,7 @@ pub fn Table.identify(self, text: Str) -> Report {
   explained.add_matches(client)
   explained.add_matches(engine)
   explained.add_matches(platform)
+  for pattern in @harmless { explained.add_harmless(pattern, index) }
   Report { client, engine, platform, unexplained: explained.other_products(index.tokens) }
 }
 

@@ -1,6 +1,6 @@
 // Finds the products that the table doesn't account for.
 import ./findings { Finding }
-import ./patterns { SharedToken }
+import ./patterns { Pattern, SharedToken, TokenIndex }
 import ./rules { Identity }
 import ./syntax { Token }
 
@@ -17,6 +17,13 @@ pub fn Explained.add_matches(edit self, finding: Finding) {
 
 fn Explained.add_evidence(edit self, identity: Identity) {
   for token in identity.evidence { @offsets.add(token.start) }
+}
+
+pub fn Explained.add_harmless(edit self, pattern: Pattern, index: TokenIndex) {
+  if not pattern.could_occur(index) { return }
+  for found in pattern.find_all(index) {
+    for at in found.first..=found.last { @offsets.add(index.tokens[at].start) }
+  }
 }
 
 pub fn Explained.other_products(self, tokens: [SharedToken]) -> List<SharedToken> {

@@ -63,6 +63,7 @@ test "the answer is the model's, in any order of the table" (
   links: [Link?; 4],
   random_tokens: List<ModelToken>,
   echoes: [Echo?; 4],
+  harmless: Phrases,
   seed: u32,
 ) {
   // A useless rule is refused, so only the model gets those. They have to match nothing.
@@ -88,19 +89,26 @@ test "the answer is the model's, in any order of the table" (
   tokens =
     random_tokens + echoes.filter_map(echo => echo).flat_map(echo => echo.tokens(model_rules))
   text = spell(tokens)
-  report = Table(rules, imitations).identify(text)
+  var harmless_tokens = harmless.map(phrase => spell(phrase))
+  report = Table(rules, imitations).with_harmless(harmless_tokens).identify(text)
   expected = model_matches(model_rules, listed, tokens)
   expect report.of(kind).best.map(identity => as_match(identity, []))
     == expected.filter(found => found.imitated_by.is_empty())
   expect report.of(kind).set_aside.map(entry => as_match(entry.identity, entry.imitated_by))
     == expected.filter(found => not found.imitated_by.is_empty())
   expect Kind.all.all(other => other == kind or report.of(other).best.is_empty())
-  expect report.unexplained.map(token => Int(token.start)) == model_unexplained(expected, tokens)
+  expect report.unexplained.map(token => Int(token.start))
+    == model_unexplained(expected, harmless, tokens)
 
   var rng = random.new(seed)
   rng.shuffle(edit rules)
   rng.shuffle(edit imitations)
-  expect Table(rules, imitations).identify(text) == report
+  rng.shuffle(edit harmless_tokens)
+  expect Table(rules, imitations).with_harmless(harmless_tokens).identify(text) == report
+
+  plain = Table(rules, imitations).identify(text)
+  expect Kind.all.all(other => plain.of(other) == report.of(other))
+  expect plain.unexplained.map(token => Int(token.start)) == model_unexplained(expected, [], tokens)
 }
 
 test "a rule of two words matches as in the model, wherever the versions are" {
@@ -162,8 +170,9 @@ fn model_matches(rules: [ModelRule], links: [Link], tokens: [ModelToken]) -> Lis
   })
 }
 
-// The offsets of the products that aren't evidence.
-fn model_unexplained(matches: [Match], tokens: [ModelToken]) -> List<Int> {
+// The offsets of the products that are neither evidence nor harmless.
+fn model_unexplained(matches: [Match], harmless: [Phrase], tokens: [ModelToken]) -> List<Int> {
+  harmless_spans = harmless.flat_map(phrase => find(phrase, tokens))
   var offsets = List<Int>(), depth = 0
   for at, token in tokens {
     if token.gap == :open { depth += 1 }
@@ -171,7 +180,9 @@ fn model_unexplained(matches: [Match], tokens: [ModelToken]) -> List<Int> {
 
     offset = offset_of(tokens, at)
     is_product = depth == 0 or token.version is not none and not token.is_respelled
-    if is_product and not matches.any(found => found.evidence.has(offset)) { offsets.push(offset) }
+    is_evidence = matches.any(found => found.evidence.has(offset))
+    is_harmless = harmless_spans.any(span => span.first <= at <= span.last)
+    if is_product and not is_evidence and not is_harmless { offsets.push(offset) }
   }
 
   offsets
