@@ -11,9 +11,13 @@ pub const rules: List<Rule> = [
   Rule { kind: :client, name: "Firefox", token: "Firefox" },
   Rule { kind: :client, name: "Firefox", token: "FxiOS" },
   Rule { kind: :client, name: "Googlebot", token: "Googlebot" },
+  Rule { kind: :client, name: "Googlebot", token: "Googlebot-*" },
   Rule { kind: :client, name: "Internet Explorer", token: "MSIE" },
   Rule { kind: :client, name: "Internet Explorer", token: "Trident", version: :from("rv") },
   Rule { kind: :client, name: "Opera", token: "OPR" },
+  Rule { kind: :client, name: "Other robot", token: "*bot", exceptions: ["CUBOT"] },
+  Rule { kind: :client, name: "Other robot", token: "*crawler" },
+  Rule { kind: :client, name: "Other robot", token: "*spider" },
   Rule { kind: :client, name: "Safari", token: "Safari", version: :from("Version") },
   Rule { kind: :client, name: "WebView", token: "Chrome", also: ["wv"] },
   Rule { kind: :engine, name: "Blink", token: "Chrome", at_least: "28" },
@@ -32,8 +36,15 @@ pub const imitations: List<Imitation> = [
   Imitation { kind: :client, name: "Chrome", imitates: "Safari" },
   Imitation { kind: :client, name: "Edge", imitates: "Chrome" },
   Imitation { kind: :client, name: "Firefox", imitates: "Safari" },
-  Imitation { kind: :client, name: "Googlebot", imitates: "Chrome" },
+  Imitation { kind: :client, name: "Googlebot", imitates: "Other robot" },
   Imitation { kind: :client, name: "Opera", imitates: "Chrome" },
+  Imitation { kind: :client, name: "Other robot", imitates: "Chrome" },
+  Imitation { kind: :client, name: "Other robot", imitates: "Edge" },
+  Imitation { kind: :client, name: "Other robot", imitates: "Firefox" },
+  Imitation { kind: :client, name: "Other robot", imitates: "Internet Explorer" },
+  Imitation { kind: :client, name: "Other robot", imitates: "Opera" },
+  Imitation { kind: :client, name: "Other robot", imitates: "Safari" },
+  Imitation { kind: :client, name: "Other robot", imitates: "WebView" },
   Imitation { kind: :client, name: "WebView", imitates: "Chrome" },
   Imitation { kind: :engine, name: "Blink", imitates: "WebKit" },
   Imitation { kind: :engine, name: "Trident", imitates: "Gecko" },
@@ -41,3 +52,5 @@ pub const imitations: List<Imitation> = [
   Imitation { kind: :platform, name: "Android", imitates: "Linux" },
   Imitation { kind: :platform, name: "iOS", imitates: "macOS" },
 ]
+
+pub const harmless: List<Text> = ["Mozilla", "Mobile", "Build", "Version", "like Gecko"]

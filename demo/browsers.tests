@@ -135,3 +135,54 @@ test "a browser is named alone, with its own version, on every device" {
 test "two imitators of Chrome are reported together" {
   expect summary("Chrome/120 Safari/537 OPR/106 Edg/120") == "Edge 120 or Opera 106, Blink 120, "
 }
+
+// The clients that are named, those that are set aside, and the unexplained products.
+fn clients(text: Str) -> (Text, Text, Text) {
+  report = Table(rules, imitations).with_harmless(harmless).identify(text)
+  (
+    summary(text).cut(',').0,
+    report.client.set_aside.map(entry => entry.identity.name).join(", "),
+    report.unexplained.map(token => token.text).join(", "),
+  )
+}
+
+test "a robot that the table doesn't list is caught, and Googlebot wins over that" {
+  bingbot = "Mozilla/5.0 AppleWebKit/537.36 (KHTML, like Gecko; compatible; bingbot/2.0; "
+    + "+http://www.bing.com/bingbot.htm) Chrome/116.0 Safari/537.36"
+  expect clients(bingbot) == ("Other robot 2.0", "Chrome, Safari", "")
+  expect clients("Mozilla/5.0 (compatible; Googlebot/2.1; +http://www.google.com/bot.html)")
+    == ("Googlebot 2.1", "Other robot", "")
+  expect clients("Googlebot-Image/1.0") == ("Googlebot 1.0", "", "")
+}
+
+test "a robot wins over every browser" {
+  (robot, name) = each(
+    ("YandexBot/3", "Other robot 3"),
+    ("Baiduspider/3", "Other robot 3"),
+    ("SiteCrawler/3", "Other robot 3"),
+    ("Googlebot/3", "Googlebot 3"),
+    ("Googlebot-News/3", "Googlebot 3"),
+  )
+  browser = each("Chrome", "Edg", "Firefox", "MSIE", "OPR", "Safari", "(wv) Chrome")
+  expect clients("{browser}/9 (compatible; {robot})").0 == name
+}
+
+test "a CUBOT phone isn't a robot, though a spider may claim to be one" {
+  phone = "Mozilla/5.0 (Linux; Android 9; CUBOT X19 Build/PPR1) {webkit} "
+    + "Chrome/120.0 Mobile Safari/537.36"
+  expect clients(phone) == ("Chrome 120.0", "Safari", "")
+  expect clients("{phone} Bytespider/1") == ("Other robot 1", "Chrome, Safari", "")
+  expect clients("{phone} bingbot/2") == ("Chrome 120.0", "Safari", "bingbot/2")
+}
+
+test "a browser that the table doesn't list is left over" {
+  samsung = "Mozilla/5.0 (Linux; Android 13; SM-S918B) {webkit} SamsungBrowser/23.0 "
+    + "Chrome/115.0 Mobile Safari/537.36 [FBAV/445.0;]"
+  expect clients(samsung) == ("Chrome 115.0", "Safari", "SamsungBrowser/23.0, FBAV/445.0")
+  expect clients("{windows} {webkit} HeadlessChrome/120.0 Safari/537.36")
+    == ("Safari", "", "HeadlessChrome/120.0")
+}
+
+test "nothing is left over of a browser that the table lists" {
+  expect clients(user_agent(each(Browser.all), each(Device.all), "121.0")).2 == ""
+}

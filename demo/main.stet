@@ -4,10 +4,14 @@ import io
 import ./browsers
 
 fn main() {
-  known = Table(browsers.rules, browsers.imitations)
+  known = Table(browsers.rules, browsers.imitations).with_harmless(browsers.harmless)
   io.each_stdin_line(line => {
     report = known.identify(line.utf8_lossy())
     for kind in Kind.all { print_finding(kind, report.of(kind)) }
+    if not report.unexplained.is_empty() {
+      Console.print("unexplained: {report.unexplained.map(token => token.text).join(", ")}")
+    }
+
     Console.print("")
   })
 }

@@ -1,5 +1,6 @@
 #!/bin/sh
-# Runs the built demo on README.md's example, and then on hostile strings of about a megabyte.
+# Runs the built demo on README.md's example and two phones, and then on hostile strings of about a
+# megabyte.
 set -eu
 
 work=$(mktemp -d)
@@ -16,6 +17,32 @@ engine: Blink 120.0 [Chrome/120.0]
   not WebKit 537.36 [AppleWebKit/537.36], imitated by Blink
 platform: Android 13 [Android 13]
   not Linux [Linux], imitated by Android
+
+END
+
+webkit='AppleWebKit/537.36 (KHTML, like Gecko)'
+"$work/demo" >"$work/output" <<END
+Mozilla/5.0 (Linux; Android 9; CUBOT X19 Build/PPR1) $webkit Chrome/120.0 Mobile Safari/537.36
+Mozilla/5.0 (Linux; Android 13; SM-S918B) $webkit SamsungBrowser/23.0 Chrome/115.0 Mobile \
+Safari/537.36 [FBAV/445.0;]
+END
+diff - "$work/output" <<'END'
+client: Chrome 120.0 [Chrome/120.0]
+  not Safari [Safari/537.36], imitated by Chrome
+engine: Blink 120.0 [Chrome/120.0]
+  not Gecko [Gecko], imitated by Blink, WebKit
+  not WebKit 537.36 [AppleWebKit/537.36], imitated by Blink
+platform: Android 9 [Android 9]
+  not Linux [Linux], imitated by Android
+
+client: Chrome 115.0 [Chrome/115.0]
+  not Safari [Safari/537.36], imitated by Chrome
+engine: Blink 115.0 [Chrome/115.0]
+  not Gecko [Gecko], imitated by Blink, WebKit
+  not WebKit 537.36 [AppleWebKit/537.36], imitated by Blink
+platform: Android 13 [Android 13]
+  not Linux [Linux], imitated by Android
+unexplained: SamsungBrowser/23.0, FBAV/445.0
 
 END
 
