@@ -61,4 +61,10 @@ repeat 'Chrome/99 Safari Version/1 ' 40000 | edge_still_wins
 seq -f 'name%g' 100000 | tr '\n' ' ' | edge_still_wins
 { printf 'Chrome/1'; repeat '.0' 300000; printf '.1'; repeat ' Chrome/1' 100000; } | edge_still_wins
 { printf 'Chrome/'; repeat 9 1000000; } | edge_still_wins
+{ printf 'x'; repeat 'bo' 500000; } | edge_still_wins
+{ seq -f 'x%gbot' 100000 | tr '\n' ' '; printf 'CUBOT'; } | edge_still_wins
 printf '\377\000(\300' | edge_still_wins
+
+# Each of these names is different, and a star matches them all.
+seq -f 'x%gbot/1' 100000 | tr '\n' ' ' | timeout 30 "$work/demo" >"$work/output"
+test "$(head -c 37 "$work/output")" = 'client: Other robot 1 [x1bot/1 x2bot/'

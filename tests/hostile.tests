@@ -32,6 +32,8 @@ test "whatever a string repeats, its memory is within the limit" {
     client("c"),
     Rule { ..client("app0"), also: ["c"] },
     Rule { ..client("app0"), version: :from("c") },
+    client("*c*"),
+    Rule { ..client("app0"), also: ["c*"], version: :from("*c"), exceptions: ["c c/2"] },
   )
 
   pieces = ["c", "1", ".", " ", "/", "(", ")"]
@@ -53,6 +55,9 @@ test "a rule that needs a word which isn't there spends no time on the words tha
   rule = each(
     client("c absent"),
     client("c c absent"),
+    client("*c absent"),
+    client("c *absent"),
+    Rule { ..client("c*"), also: ["absent"], exceptions: ["c c/2"] },
     Rule { ..client("c"), also: ["absent"] },
     Rule { ..client("c"), also: ["c", "c absent"] },
     Rule { ..client("c"), also: ["absent"], at_least: "1", version: :from("c") },
@@ -60,4 +65,22 @@ test "a rule that needs a word which isn't there spends no time on the words tha
 
   text = app_tokens(1000) + each("c ", "C/1 ").repeat(2000)
   expect count_clients(apps(1000, rule), text, tasks.Limits { cpu: :total(50ms) }) == 0
+}
+
+test "a string of nothing but harmless tokens or unexplained products is within the memory limit" {
+  known = apps(1, client("app0")).with_harmless(["*a*", "a a"])
+  text = app_tokens(1) + each("a ", "b ", "a(", "b/(").repeat(514)
+  expect count_clients(known, text, tasks.Limits { memory: memory_allowed(text, 1) }) == 1
+}
+
+test "a star that matches nothing spends no time on a name's repeats" {
+  known = Table(List.filled_by(1000, i => client("*bot{i}*")), [])
+  expect count_clients(known, "c ".repeat(4000), tasks.Limits { cpu: :total(50ms) }) == 0
+}
+
+test "an exception or a harmless token that lacks a word spends no time on the words that are there" {
+  known = apps(1000, Rule { ..client("app0"), exceptions: ["c absent"] })
+    .with_harmless(List.filled_by(1000, i => "c absent{i}"))
+  text = app_tokens(1000) + "c ".repeat(2000)
+  expect count_clients(known, text, tasks.Limits { cpu: :total(50ms) }) == 1000
 }
