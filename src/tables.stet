@@ -122,7 +122,7 @@ pub fn Table.identify(self, text: Str) -> Report {
   engine = @engines.find(index)
   platform = @platforms.find(index)
 
-  var explained = Explained()
+  var explained = Explained(text)
   explained.add_matches(client)
   explained.add_matches(engine)
   explained.add_matches(platform)

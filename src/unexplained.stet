@@ -4,10 +4,11 @@ import ./patterns { Pattern, SharedToken, TokenIndex }
 import ./rules { Identity }
 import ./syntax { Token }
 
-// The tokens of one string that are accounted for, by their offsets.
-pub type Explained { offsets: Set<Size> }
+// For each offset in a string, whether a token that's accounted for begins there. A Set would take
+// a third longer on a string that's all evidence.
+pub type Explained { marks: List<Bool> }
 
-pub fn Explained.new() -> Explained { Explained { offsets: Set() } }
+pub fn Explained.new(text: Str) -> Explained { Explained { marks: List.filled(text.size, false) } }
 
 // A match explains its evidence, whether it's named or set aside.
 pub fn Explained.add_matches(edit self, finding: Finding) {
@@ -16,18 +17,18 @@ pub fn Explained.add_matches(edit self, finding: Finding) {
 }
 
 fn Explained.add_evidence(edit self, identity: Identity) {
-  for token in identity.evidence { @offsets.add(token.start) }
+  for token in identity.evidence { @marks[token.start] = true }
 }
 
 pub fn Explained.add_harmless(edit self, pattern: Pattern, index: TokenIndex) {
   if not pattern.could_occur(index) { return }
   for found in pattern.find_all(index) {
-    for at in found.first..=found.last { @offsets.add(index.tokens[at].start) }
+    for at in found.first..=found.last { @marks[index.tokens[at].start] = true }
   }
 }
 
 pub fn Explained.other_products(self, tokens: [SharedToken]) -> List<SharedToken> {
-  tokens.filter(token => is_product(token) and not @offsets.has(token.start))
+  tokens.filter(token => is_product(token) and not @marks[token.start])
 }
 
 // Most words in a comment describe a device, so one only counts if it's written like "Zed/1".
