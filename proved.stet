@@ -1,6 +1,10 @@
 // Laws about building a table and then using it. This file is only here for its proofs.
-import ./src/meaning { ask, is_hit, is_valid_table, tokens_of, written_version }
-import ./src/proofs/order { answer_ignores_order, have_same_items, validity_ignores_order }
+import ./src/meaning {
+  ask, is_hit, is_valid_table, name_fits, tokens_of, unexplained_in, written_version,
+}
+import ./src/proofs/order {
+  answer_ignores_order, have_same_items, unexplained_ignores_order, validity_ignores_order,
+}
 import ./src/ranking { Imitation, is_imitated, is_named }
 import ./src/rules { Kind, Rule }
 import ./src/tables { Report, Table, matches_in }
@@ -13,6 +17,10 @@ pub fn the_answer_is_exact(rules: [Rule], imitations: [Imitation], text: Str) ->
     every kind: Kind {
       ask(rules, kind, text).has_answer(imitations, report.of(kind))
     }
+  }
+
+  claim if result is some(report) {
+    identical(report.unexplained, unexplained_in(rules, [], text))
   }
 
   known = Table(rules, imitations) catch _ { return none }
@@ -96,11 +104,25 @@ pub fn a_rule_matches_its_own_token(rules: [Rule], imitations: [Imitation], rule
       and written_version(rule) is not none {
     is_named(matches_in(result.of(rule.kind)), rule.name)
   } by {
+    prove every word in tokens_of(rule.token) {
+      name_fits(word.name.bytes.lower_ascii(), word.name.bytes.lower_ascii())
+    } by {
+      a_name_fits_itself(word.name.bytes.lower_ascii())
+    }
+
     prove is_hit(rule, tokens_of(rule.token), 0)
     prove ask(rules, rule.kind, rule.token).matches(rule.name)
   }
 
   Table(rules, imitations).identify(rule.token)
+}
+
+proof fn a_name_fits_itself(name: [u8]) {
+  claim name_fits(name, name)
+
+  start = if name.first() == '*' { 1 } else { 0 }
+  end = if name.size > start and name.last() == '*' { name.size - 1 } else { name.size }
+  prove appears_at(name, name[start..end], start)
 }
 
 // Two tables that list the same things are both refused, or give the very same report.
@@ -119,6 +141,17 @@ pub fn order_never_matters(
     // Either both tables are accepted, or neither is.
     validity_ignores_order(rules, imitations, reordered_rules, reordered_imitations)
     if result.0 is some(a) and result.1 is some(b) {
+      if is_reordered {
+        unexplained_ignores_order(
+          rules,
+          [],
+          reordered_rules,
+          [],
+          tokens_of(text),
+          tokens_of(text).size,
+        )
+      }
+
       prove every kind: Kind { identical(a.of(kind), b.of(kind)) } by {
         answer_ignores_order(
           ask(rules, kind, text),

@@ -219,6 +219,54 @@ pub spec fn is_highest(highest: Version?, tokens: [SharedToken]) -> Bool {
     }
 }
 
+// A token that's outside all comments, or whose name is followed by a "/".
+pub spec fn counts_as_product(token: Token) -> Bool {
+  token.comment is none or token.text.size > token.name.size and token.text[token.name.size] == '/'
+}
+
+// Whether a rule of any kind matches, and has the token at this position as evidence.
+pub spec fn is_evidence(rules: [Rule], tokens: [SharedToken], at: Int) -> Bool {
+  any rule in rules { rule_matches(rule, tokens) and relies_on(rule, tokens, at) }
+}
+
+pub spec fn is_harmless(harmless: [Text], tokens: [SharedToken], at: Int) -> Bool {
+  any pattern in harmless { covers(pattern, tokens, at) }
+}
+
+pub spec fn is_unexplained(
+  rules: [Rule],
+  harmless: [Text],
+  tokens: [SharedToken],
+  at: Int,
+) -> Bool {
+  opaque
+
+  0 <= at < tokens.size
+    and counts_as_product(tokens[at])
+    and not is_evidence(rules, tokens, at)
+    and not is_harmless(harmless, tokens, at)
+}
+
+// The unexplained products before `end`, in the string's order.
+pub spec fn unexplained_before(
+  rules: [Rule],
+  harmless: [Text],
+  tokens: [SharedToken],
+  end: Int,
+) -> [SharedToken] {
+  if not 0 < end <= tokens.size { return [] }
+  earlier = unexplained_before(rules, harmless, tokens, end - 1)
+  if is_unexplained(rules, harmless, tokens, end - 1) {
+    earlier + [tokens[end - 1]]
+  } else {
+    earlier
+  }
+}
+
+pub spec fn unexplained_in(rules: [Rule], harmless: [Text], text: Str) -> [SharedToken] {
+  unexplained_before(rules, harmless, tokens_of(text), tokens_of(text).size)
+}
+
 // Whether a table has to be accepted. A Ranking can honor the imitations unless they form a circle.
 pub spec fn is_valid_table(rules: [Rule], imitations: [Imitation]) -> Bool {
   (every rule in rules { is_valid_rule(rule) })

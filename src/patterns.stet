@@ -43,6 +43,7 @@ pub type Pattern { words: List<Word>, pub readonly source: ProofOnly<Text> } whe
   }
 
 type Word { name: Text, version: Version?, continues_phrase: Bool }
+  claim @name.bytes == @name.bytes.lower_ascii()
 
 fn Word.has_star(self) -> Bool { @name.bytes is ['*', ..] | [.., '*'] }
 
@@ -51,6 +52,12 @@ fn Word.fits(self, name: [u8]) -> Bool {
   claim result == name_fits(@name.bytes, name)
 
   written = @name.bytes
+
+  // If the name only ends with what's written, this is where that begins.
+  prove if written.size > 0 and name.ends_with(written[1..]) {
+    appears_at(name, written[1..], name.size - written.size + 1)
+  }
+
   match written {
     ['*', .., '*'] => name.contains(written[1..written.size - 1])
     ['*', ..] => name.ends_with(written[1..])
@@ -148,6 +155,12 @@ pub fn Pattern.find_all(self, index: TokenIndex) -> List<Occurrence> {
 
   var starts = List<Size>()
   for name, positions in index.positions {
+    invariant every done, filed in index.positions {
+      if not _rest.has(done) and name_fits(@words[0].name.bytes, done.bytes) {
+        every at in filed { starts.has(at) }
+      }
+    }
+
     if @words[0].fits(name) { starts.extend(positions) }
   }
 
@@ -155,6 +168,17 @@ pub fn Pattern.find_all(self, index: TokenIndex) -> List<Occurrence> {
 }
 
 fn Pattern.find_from(self, starts: [Size], index: TokenIndex) -> List<Occurrence> {
+  claim every found in result {
+    occurs_at(@source, index.tokens, found.first)
+      and found.last == found.first + tokens_of(@source).size - 1
+  }
+
+  claim every first in starts {
+    if occurs_at(@source, index.tokens, first) {
+      any found in result { found.first == first }
+    }
+  }
+
   var found = List<Occurrence>()
   for at, first in starts {
     invariant every done in starts[..at] {

@@ -68,8 +68,9 @@ pub type RuleSet {
   pub readonly rules: ProofOnly<List<Rule>>,
 }
   claim holds_only(@matchers, @kind, @rules)
+  claim every matcher in @starred { matcher.comes_from(@kind, @rules) }
   claim every rule in @rules {
-    if rule.kind == @kind { holds(@matchers, rule) }
+    if rule.kind == @kind { holds(@matchers, @starred, rule) }
   }
 
 pub spec fn RuleSet.question(self, tokens: [SharedToken]) -> Question {
@@ -86,7 +87,7 @@ pub fn RuleSet.new(kind: Kind, rules: [Rule]) -> RuleSet fails BadRule {
   var matchers = Map<Text, List<Matcher>>(), starred = List<Matcher>()
   for at, rule in rules {
     invariant every done in rules[..at] {
-      if done.kind == kind { holds(matchers, done) }
+      if done.kind == kind { holds(matchers, starred, done) }
     }
 
     if rule.kind != kind { continue }
@@ -183,7 +184,14 @@ fn RuleSet.candidates_in(self, index: TokenIndex) -> Map<Text, List<read Matcher
     only_indexed_rules_match(matcher, index)
   }
 
-  for matcher in @starred {
+  spec filed_candidates = candidates
+  for at, matcher in @starred {
+    invariant are_grouped(candidates, @kind, @rules)
+    invariant every done in @starred[..at] { includes(candidates, done.rule, index.tokens) }
+    invariant every rule: Rule {
+      if includes(filed_candidates, rule, index.tokens) { includes(candidates, rule, index.tokens) }
+    }
+
     if matcher.could_match(index) { candidates.get_or_insert(matcher.name, []).push(matcher) }
   }
 

@@ -1,11 +1,16 @@
 // The caller's table, and the answer that it gives for a string.
 import ./findings { Finding }
-import ./meaning { ask, has_rules_for, imitates, is_sorted_by_name, is_valid_table }
+import ./meaning {
+  ask, has_rules_for, imitates, is_sorted_by_name, is_evidence, is_harmless, is_valid_pattern,
+  is_valid_table, unexplained_in,
+}
 import ./patterns { Pattern, SharedToken, TokenFlaw, TokenIndex }
 import ./ranking { CircularImitation, Imitation, Ranking, is_named }
 import ./rules { BadRule, Identity, Kind, Rule, RuleSet }
 import ./syntax
-import ./unexplained { Explained }
+import ./unexplained {
+  Explained, evidence_is_relied_on, leftovers_are_unexplained, parsed_offsets_rise,
+}
 
 // Rules and imitations that have been checked and indexed. Build one, and use it for every string.
 pub type Table {
@@ -15,7 +20,10 @@ pub type Table {
   harmless: List<Pattern>,
   rules: ProofOnly<List<Rule>>,
   imitations: ProofOnly<List<Imitation>>,
+  harmless_tokens: ProofOnly<List<Text>>,
 }
+  claim @harmless.size == @harmless_tokens.size
+    and every at, pattern in @harmless { pattern.source == @harmless_tokens[at] }
   claim @clients.is_built_from(:client, @rules, @imitations)
   claim @engines.is_built_from(:engine, @rules, @imitations)
   claim @platforms.is_built_from(:platform, @rules, @imitations)
@@ -84,7 +92,9 @@ pub fn Table.new(rules: [Rule], imitations: [Imitation]) -> Table
   }
 
   claim if succeeds {
-    identical(result.rules, rules) and identical(result.imitations, imitations)
+    identical(result.rules, rules)
+      and identical(result.imitations, imitations)
+      and result.harmless_tokens.is_empty()
   }
 
   check_names(rules, imitations)
@@ -95,16 +105,30 @@ pub fn Table.new(rules: [Rule], imitations: [Imitation]) -> Table
     harmless: [],
     rules: proof_only(rules),
     imitations: proof_only(imitations),
+    harmless_tokens: proof_only([]),
   }
 }
 
 // Returns the table with these as its harmless tokens, which are never listed as unexplained.
 // They aren't a parameter of `new`, so that its callers have no new failure to handle.
 pub fn Table.with_harmless(take self, tokens: [Text]) -> Table fails BadHarmlessToken {
-  Table { ..self, harmless: tokens.map(token => parse_harmless(token)) }
+  claim succeeds == every token in tokens { is_valid_pattern(token) }
+  claim if succeeds { identical(result.harmless_tokens, tokens) }
+  claim if succeeds {
+    identical(result.rules, old @rules) and identical(result.imitations, old @imitations)
+  }
+
+  Table {
+    ..self,
+    harmless: tokens.map(token => parse_harmless(token)),
+    harmless_tokens: proof_only(tokens),
+  }
 }
 
 fn parse_harmless(token: Str) -> Pattern {
+  claim succeeds == is_valid_pattern(token)
+  claim if succeeds { result.source == token }
+
   Pattern.parse(token) catch flaw { fail BadHarmlessToken { token, flaw } }
 }
 
@@ -116,17 +140,36 @@ pub fn Table.identify(self, text: Str) -> Report {
 
   claim every kind: Kind { is_ranked_by(result.of(kind), @section(kind).order) }
   claim every kind: Kind { has_real_evidence(result.of(kind), text) }
+  claim identical(result.unexplained, unexplained_in(@rules, @harmless_tokens, text))
 
   index = TokenIndex(tokens_in(text))
   client = @clients.find(index)
   engine = @engines.find(index)
   platform = @platforms.find(index)
 
+  proof parsed_offsets_rise(text)
+  proof evidence_is_relied_on(ask(@rules, :client, text), @imitations, client)
+  proof evidence_is_relied_on(ask(@rules, :engine, text), @imitations, engine)
+  proof evidence_is_relied_on(ask(@rules, :platform, text), @imitations, platform)
+
   var explained = Explained(text)
   explained.add_matches(client)
   explained.add_matches(engine)
   explained.add_matches(platform)
-  for pattern in @harmless { explained.add_harmless(pattern, index) }
+  for done, pattern in @harmless {
+    invariant explained.marks.size == text.size
+    invariant every at, token in index.tokens {
+      explained.marks[token.start]
+        == (is_evidence(@rules, index.tokens, at)
+          or is_harmless(@harmless_tokens[..done], index.tokens, at))
+    }
+
+    explained.add_harmless(pattern, index)
+  }
+
+  proof leftovers_are_unexplained(
+    explained, @rules, @harmless_tokens, index.tokens, index.tokens.size,
+  )
   Report { client, engine, platform, unexplained: explained.other_products(index.tokens) }
 }
 

@@ -1,33 +1,100 @@
 // Finds the products that the table doesn't account for.
+part proofs/unexplained
+
 import ./findings { Finding }
+import ./meaning {
+  Question, counts_as_product, covers, is_unexplained, relies_on, rule_matches, tokens_of,
+  unexplained_before,
+}
 import ./patterns { Pattern, SharedToken, TokenIndex }
-import ./rules { Identity }
+import ./ranking { Imitation, is_named }
+import ./rules { Identity, Rule }
 import ./syntax { Token }
+import ./tables { matches_in }
 
 // For each offset in a string, whether a token that's accounted for begins there. A Set would take
 // a third longer on a string that's all evidence.
-pub type Explained { marks: List<Bool> }
+pub type Explained { pub readonly marks: List<Bool> }
 
 pub fn Explained.new(text: Str) -> Explained { Explained { marks: List.filled(text.size, false) } }
 
 // A match explains its evidence, whether it's named or set aside.
 pub fn Explained.add_matches(edit self, finding: Finding) {
-  for identity in finding.best { @add_evidence(identity) }
-  for entry in finding.set_aside { @add_evidence(entry.identity) }
+  proved require every identity in matches_in(finding) { @has_room_for(identity.evidence) }
+  claim @marks.size == (old @marks).size
+  claim every offset in 0..@marks.size {
+    @marks[offset] == ((old @marks)[offset] or has_evidence_at(finding, offset))
+  }
+
+  spec before = @marks
+  for at, identity in finding.best {
+    invariant @marks.size == before.size
+    invariant every offset in 0..@marks.size {
+      @marks[offset]
+        == (before[offset]
+          or any done in finding.best[..at] { has_token_at(done.evidence, offset) })
+    }
+
+    @add_evidence(identity)
+  }
+
+  spec named = @marks
+  for at, entry in finding.set_aside {
+    invariant @marks.size == before.size
+    invariant every offset in 0..@marks.size {
+      @marks[offset]
+        == (named[offset]
+          or any done in finding.set_aside[..at] { has_token_at(done.identity.evidence, offset) })
+    }
+
+    @add_evidence(entry.identity)
+  }
 }
 
 fn Explained.add_evidence(edit self, identity: Identity) {
+  proved require @has_room_for(identity.evidence)
+  claim @marks.size == (old @marks).size
+  claim every offset in 0..@marks.size {
+    @marks[offset] == ((old @marks)[offset] or has_token_at(identity.evidence, offset))
+  }
+
   for token in identity.evidence { @marks[token.start] = true }
 }
 
 pub fn Explained.add_harmless(edit self, pattern: Pattern, index: TokenIndex) {
+  proved require @has_room_for(index.tokens)
+  proved require offsets_rise(index.tokens)
+  claim @marks.size == (old @marks).size
+  claim every at, token in index.tokens {
+    @marks[token.start] == ((old @marks)[token.start] or covers(pattern.source, index.tokens, at))
+  }
+
   if not pattern.could_occur(index) { return }
-  for found in pattern.find_all(index) {
-    for at in found.first..=found.last { @marks[index.tokens[at].start] = true }
+  occurrences = pattern.find_all(index)
+  for done, found in occurrences {
+    invariant @marks.size == (old @marks).size
+    invariant every at, token in index.tokens {
+      @marks[token.start]
+        == ((old @marks)[token.start]
+          or any earlier in occurrences[..done] { earlier.first <= at <= earlier.last })
+    }
+
+    spec before = @marks
+    for next in found.first..found.last + 1 {
+      invariant @marks.size == before.size
+      invariant every at, token in index.tokens {
+        @marks[token.start] == (before[token.start] or found.first <= at < next)
+      }
+
+      @marks[index.tokens[next].start] = true
+    }
   }
 }
 
 pub fn Explained.other_products(self, tokens: [SharedToken]) -> List<SharedToken> {
+  proved require @has_room_for(tokens)
+  claim identical(result, tokens.filter(token => @leaves(token)))
+
   tokens.filter(token => is_product(token) and not @marks[token.start])
 }
 

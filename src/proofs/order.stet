@@ -1,8 +1,10 @@
 // Shows that meaning.stet leaves only one answer, which can't depend on the order of the table.
 import /src/findings { Finding }
 import /src/meaning {
-  Question, Role, imitates, is_ascending, is_highest, is_sorted_by_name, is_valid_table,
+  Question, Role, imitates, is_ascending, is_highest, is_sorted_by_name, is_unexplained,
+  is_valid_table, unexplained_before,
 }
+import /src/patterns { SharedToken }
 import /src/ranking { Imitation, Ranking, is_named }
 import /src/rules { Identity, Kind, Rule }
 import /src/syntax { Token }
@@ -60,6 +62,27 @@ pub proof fn answer_ignores_order(
   )
   prove every at, entry in finding_a.set_aside { identical(entry, finding_b.set_aside[at]) } by {
     names_agree(entry.imitated_by, finding_b.set_aside[at].imitated_by)
+  }
+}
+
+pub proof fn unexplained_ignores_order(
+  rules_a: [Rule],
+  a: [Text],
+  rules_b: [Rule],
+  b: [Text],
+  tokens: [SharedToken],
+  end: Int,
+) {
+  require have_same_items(rules_a, rules_b), have_same_items(a, b)
+  claim identical(
+    unexplained_before(rules_a, a, tokens, end),
+    unexplained_before(rules_b, b, tokens, end),
+  )
+
+  prove is_unexplained(rules_a, a, tokens, end - 1) == is_unexplained(rules_b, b, tokens, end - 1)
+
+  if end > 0 {
+    unexplained_ignores_order(rules_a, a, rules_b, b, tokens, end - 1)
   }
 }
 

@@ -5,15 +5,19 @@ part of rules
 spec fn holds_only(matchers: Map<Text, List<Matcher>>, kind: Kind, rules: [Rule]) -> Bool {
   every first_name, candidates in matchers {
     every matcher in candidates {
-      matcher.token.first_name() == first_name
-        and matcher.rule.kind == kind
-        and any rule in rules { identical(rule, matcher.rule) }
+      matcher.token.first_name() is some(name)
+        and name == first_name
+        and matcher.comes_from(kind, rules)
     }
   }
 }
 
-spec fn holds(matchers: Map<Text, List<Matcher>>, rule: Rule) -> Bool {
-  any _, candidates in matchers {
+spec fn Matcher.comes_from(self, kind: Kind, rules: [Rule]) -> Bool {
+  @rule.kind == kind and any rule in rules { identical(rule, @rule) }
+}
+
+spec fn holds(matchers: Map<Text, List<Matcher>>, starred: [Matcher], rule: Rule) -> Bool {
+  (any matcher in starred { identical(matcher.rule, rule) }) or any _, candidates in matchers {
     any matcher in candidates { identical(matcher.rule, rule) }
   }
 }
@@ -59,9 +63,7 @@ spec fn Support.is_pooled_from(self, matchers: [read Matcher], tokens: [SharedTo
 spec fn are_grouped(candidates: Map<Text, List<read Matcher>>, kind: Kind, rules: [Rule]) -> Bool {
   every name, matchers in candidates {
     every matcher in matchers {
-      matcher.rule.name == name
-        and matcher.rule.kind == kind
-        and any rule in rules { identical(rule, matcher.rule) }
+      matcher.rule.name == name and matcher.comes_from(kind, rules)
     }
   }
 }
