@@ -1,6 +1,7 @@
 // Laws about building a table and then using it. This file is only here for its proofs.
 import ./src/meaning {
-  ask, is_hit, is_valid_table, name_fits, tokens_of, unexplained_in, written_version,
+  are_valid_patterns, ask, counts_as_product, is_harmless, is_hit, is_unexplained, occurs,
+  is_valid_table, name_fits, tokens_of, unexplained_in, written_version,
 }
 import ./src/proofs/order {
   answer_ignores_order, have_same_items, unexplained_ignores_order, validity_ignores_order,
@@ -8,11 +9,19 @@ import ./src/proofs/order {
 import ./src/ranking { Imitation, is_imitated, is_named }
 import ./src/rules { Kind, Rule }
 import ./src/tables { Report, Table, matches_in }
+import ./src/unexplained {
+  evidence_is_relied_on, has_evidence_at, has_token_at, listed_is_unexplained, parsed_offsets_rise,
+}
 
-// The whole answer follows from the caller's own rules, imitations and string. It's none if the
-// table is refused.
-pub fn the_answer_is_exact(rules: [Rule], imitations: [Imitation], text: Str) -> Report? {
-  claim (result is not none) == is_valid_table(rules, imitations)
+// The whole answer follows from the caller's own table and string. It's none if the table is
+// refused.
+pub fn the_answer_is_exact(
+  rules: [Rule],
+  imitations: [Imitation],
+  harmless: [Text],
+  text: Str,
+) -> Report? {
+  claim (result is not none) == (is_valid_table(rules, imitations) and are_valid_patterns(harmless))
   claim if result is some(report) {
     every kind: Kind {
       ask(rules, kind, text).has_answer(imitations, report.of(kind))
@@ -20,10 +29,10 @@ pub fn the_answer_is_exact(rules: [Rule], imitations: [Imitation], text: Str) ->
   }
 
   claim if result is some(report) {
-    identical(report.unexplained, unexplained_in(rules, [], text))
+    identical(report.unexplained, unexplained_in(rules, harmless, text))
   }
 
-  known = Table(rules, imitations) catch _ { return none }
+  known = (Table(rules, imitations).with_harmless(harmless)) catch _ { return none }
   known.identify(text)
 }
 
@@ -125,18 +134,106 @@ proof fn a_name_fits_itself(name: [u8]) {
   prove appears_at(name, name[start..end], start)
 }
 
+// A product is listed exactly when it isn't harmless, and the report doesn't show it as evidence.
+pub fn no_product_goes_unnoticed(
+  rules: [Rule],
+  imitations: [Imitation],
+  harmless: [Text],
+  text: Str,
+) -> Report {
+  spec tokens = tokens_of(text)
+
+  claim succeeds == (is_valid_table(rules, imitations) and are_valid_patterns(harmless))
+  claim if succeeds {
+    every at, token in tokens {
+      has_token_at(result.unexplained, token.start)
+        == (counts_as_product(token)
+          and not is_harmless(harmless, tokens, at)
+          and not has_evidence_at(result.client, token.start)
+          and not has_evidence_at(result.engine, token.start)
+          and not has_evidence_at(result.platform, token.start))
+    }
+  }
+
+  report = Table(rules, imitations).with_harmless(harmless).identify(text)
+  proof parsed_offsets_rise(text)
+  proof evidence_is_relied_on(ask(rules, :client, text), imitations, report.of(:client))
+  proof evidence_is_relied_on(ask(rules, :engine, text), imitations, report.of(:engine))
+  proof evidence_is_relied_on(ask(rules, :platform, text), imitations, report.of(:platform))
+  prove every at, token in tokens {
+    has_token_at(report.unexplained, token.start) == is_unexplained(rules, harmless, tokens, at)
+  } by {
+    listed_is_unexplained(rules, harmless, tokens, at, tokens.size)
+  }
+
+  report
+}
+
+// An identity is only in the answer if the string has none of the exceptions of one of its rules.
+pub fn an_exception_always_stops_its_rule(
+  rules: [Rule],
+  imitations: [Imitation],
+  text: Str,
+  kind: Kind,
+) -> Report {
+  claim succeeds == is_valid_table(rules, imitations)
+  claim if succeeds {
+    every identity in matches_in(result.of(kind)) {
+      any rule in rules {
+        rule.kind == kind
+          and rule.name == identity.name
+          and every exception in rule.exceptions { not occurs(exception, tokens_of(text)) }
+      }
+    }
+  }
+
+  Table(rules, imitations).identify(text)
+}
+
+// So the laws above that have no harmless tokens hold with any.
+pub fn harmless_tokens_change_no_finding(
+  rules: [Rule],
+  imitations: [Imitation],
+  harmless: [Text],
+  text: Str,
+) -> (Report, Report) {
+  claim succeeds == (is_valid_table(rules, imitations) and are_valid_patterns(harmless))
+  claim if succeeds {
+    every kind: Kind { identical(result.0.of(kind), result.1.of(kind)) }
+  }
+
+  plain = Table(rules, imitations).identify(text)
+  quieter = Table(rules, imitations).with_harmless(harmless).identify(text)
+  prove every kind: Kind { identical(plain.of(kind), quieter.of(kind)) } by {
+    answer_ignores_order(
+      ask(rules, kind, text),
+      imitations,
+      plain.of(kind),
+      ask(rules, kind, text),
+      imitations,
+      quieter.of(kind),
+    )
+  }
+
+  (plain, quieter)
+}
+
 // Two tables that list the same things are both refused, or give the very same report.
 pub fn order_never_matters(
   rules: [Rule],
   imitations: [Imitation],
+  harmless: [Text],
   reordered_rules: [Rule],
   reordered_imitations: [Imitation],
+  reordered_harmless: [Text],
   text: Str,
 ) -> (Report?, Report?) {
-  spec is_reordered =
-    have_same_items(rules, reordered_rules) and have_same_items(imitations, reordered_imitations)
+  spec is_reordered = have_same_items(rules, reordered_rules)
+    and have_same_items(imitations, reordered_imitations)
+    and have_same_items(harmless, reordered_harmless)
 
-  claim (result.0 is not none) == is_valid_table(rules, imitations)
+  claim (result.0 is not none)
+    == (is_valid_table(rules, imitations) and are_valid_patterns(harmless))
   claim if is_reordered { identical(result.0, result.1) } by {
     // Either both tables are accepted, or neither is.
     validity_ignores_order(rules, imitations, reordered_rules, reordered_imitations)
@@ -144,9 +241,9 @@ pub fn order_never_matters(
       if is_reordered {
         unexplained_ignores_order(
           rules,
-          [],
+          harmless,
           reordered_rules,
-          [],
+          reordered_harmless,
           tokens_of(text),
           tokens_of(text).size,
         )
@@ -166,7 +263,7 @@ pub fn order_never_matters(
   }
 
   (
-    the_answer_is_exact(rules, imitations, text),
-    the_answer_is_exact(reordered_rules, reordered_imitations, text),
+    the_answer_is_exact(rules, imitations, harmless, text),
+    the_answer_is_exact(reordered_rules, reordered_imitations, reordered_harmless, text),
   )
 }

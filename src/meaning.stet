@@ -276,13 +276,17 @@ pub spec fn is_valid_table(rules: [Rule], imitations: [Imitation]) -> Bool {
     }
 }
 
+pub spec fn are_valid_patterns(patterns: [Text]) -> Bool {
+  every pattern in patterns { is_valid_pattern(pattern) }
+}
+
 pub spec fn is_valid_rule(rule: Rule) -> Bool {
   opaque
 
   not rule.name.is_blank()
     and is_valid_pattern(rule.token)
-    and (every pattern in rule.also { is_valid_pattern(pattern) })
-    and (every pattern in rule.exceptions { is_valid_pattern(pattern) })
+    and are_valid_patterns(rule.also)
+    and are_valid_patterns(rule.exceptions)
     and not excepts_itself(rule)
     and (if rule.version is :from(pattern) { is_valid_pattern(pattern) })
     and (if rule.at_least is some(text) { has_digit_or_letter(text) })

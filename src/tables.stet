@@ -1,8 +1,8 @@
 // The caller's table, and the answer that it gives for a string.
 import ./findings { Finding }
 import ./meaning {
-  ask, has_rules_for, imitates, is_sorted_by_name, is_evidence, is_harmless, is_valid_pattern,
-  is_valid_table, unexplained_in,
+  are_valid_patterns, ask, has_rules_for, imitates, is_sorted_by_name, is_evidence, is_harmless,
+  is_valid_pattern, is_valid_table, unexplained_in,
 }
 import ./patterns { Pattern, SharedToken, TokenFlaw, TokenIndex }
 import ./ranking { CircularImitation, Imitation, Ranking, is_named }
@@ -112,7 +112,7 @@ pub fn Table.new(rules: [Rule], imitations: [Imitation]) -> Table
 // Returns the table with these as its harmless tokens, which are never listed as unexplained.
 // They aren't a parameter of `new`, so that its callers have no new failure to handle.
 pub fn Table.with_harmless(take self, tokens: [Text]) -> Table fails BadHarmlessToken {
-  claim succeeds == every token in tokens { is_valid_pattern(token) }
+  claim succeeds == are_valid_patterns(tokens)
   claim if succeeds { identical(result.harmless_tokens, tokens) }
   claim if succeeds {
     identical(result.rules, old @rules) and identical(result.imitations, old @imitations)

@@ -101,3 +101,17 @@ pub proof fn leftovers_are_unexplained(
     leftovers_are_unexplained(explained, rules, harmless, tokens, end - 1)
   }
 }
+
+pub proof fn listed_is_unexplained(
+  rules: [Rule],
+  harmless: [Text],
+  tokens: [SharedToken],
+  at: Int,
+  end: Int,
+) {
+  require offsets_rise(tokens), 0 <= at < tokens.size, 0 <= end <= tokens.size
+  claim has_token_at(unexplained_before(rules, harmless, tokens, end), tokens[at].start)
+    == (at < end and is_unexplained(rules, harmless, tokens, at))
+
+  if end > 0 { listed_is_unexplained(rules, harmless, tokens, at, end - 1) }
+}
