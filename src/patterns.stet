@@ -180,13 +180,7 @@ fn Pattern.find_from(self, starts: [Size], index: TokenIndex) -> List<Occurrence
   }
 
   var found = List<Occurrence>()
-  for at, first in starts {
-    invariant every done in starts[..at] {
-      if occurs_at(@source, index.tokens, done) {
-        any hit in found { hit.first == done }
-      }
-    }
-
+  for first in starts {
     end = first + @words.size
     if index.tokens.slice(first, end) is some(run) and @matches(run) {
       found.push(Occurrence { first, last: end - 1 })

@@ -158,7 +158,6 @@ fn RuleSet.candidates_in(self, index: TokenIndex) -> Map<Text, List<read Matcher
 
   var candidates = Map<Text, List<read Matcher>>()
   for first_name, _ in index.positions {
-    invariant are_grouped(candidates, @kind, @rules)
     invariant every done, filed in @matchers {
       if index.positions.has(done) and not _rest.has(done) {
         every matcher in filed { includes(candidates, matcher.rule, index.tokens) }

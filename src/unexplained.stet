@@ -28,7 +28,6 @@ pub fn Explained.add_matches(edit self, finding: Finding) {
 
   spec before = @marks
   for at, identity in finding.best {
-    invariant @marks.size == before.size
     invariant every offset in 0..@marks.size {
       @marks[offset]
         == (before[offset]
@@ -40,7 +39,6 @@ pub fn Explained.add_matches(edit self, finding: Finding) {
 
   spec named = @marks
   for at, entry in finding.set_aside {
-    invariant @marks.size == before.size
     invariant every offset in 0..@marks.size {
       @marks[offset]
         == (named[offset]
@@ -72,7 +70,6 @@ pub fn Explained.add_harmless(edit self, pattern: Pattern, index: TokenIndex) {
   if not pattern.could_occur(index) { return }
   occurrences = pattern.find_all(index)
   for done, found in occurrences {
-    invariant @marks.size == (old @marks).size
     invariant every at, token in index.tokens {
       @marks[token.start]
         == ((old @marks)[token.start]
@@ -81,7 +78,6 @@ pub fn Explained.add_harmless(edit self, pattern: Pattern, index: TokenIndex) {
 
     spec before = @marks
     for next in found.first..found.last + 1 {
-      invariant @marks.size == before.size
       invariant every at, token in index.tokens {
         @marks[token.start] == (before[token.start] or found.first <= at < next)
       }

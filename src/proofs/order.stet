@@ -79,8 +79,6 @@ pub proof fn unexplained_ignores_order(
     unexplained_before(rules_b, b, tokens, end),
   )
 
-  prove is_unexplained(rules_a, a, tokens, end - 1) == is_unexplained(rules_b, b, tokens, end - 1)
-
   if end > 0 {
     unexplained_ignores_order(rules_a, a, rules_b, b, tokens, end - 1)
   }

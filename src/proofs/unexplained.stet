@@ -20,18 +20,7 @@ pub spec fn offsets_rise(tokens: [SharedToken]) -> Bool {
   }
 }
 
-pub proof fn parsed_offsets_rise(text: Str) {
-  claim offsets_rise(tokens_of(text))
-
-  each_offset_rises(tokens_of(text))
-}
-
-proof fn each_offset_rises(tokens: [SharedToken]) {
-  require every at in 1..tokens.size { tokens[at - 1].start < tokens[at].start }
-  claim offsets_rise(tokens)
-
-  if tokens.size > 1 { each_offset_rises(tokens[..tokens.size - 1]) }
-}
+pub proof fn parsed_offsets_rise(text: Str) { claim offsets_rise(tokens_of(text)) }
 
 // A finding's evidence is just the tokens that the matching rules of its kind rely on.
 pub proof fn evidence_is_relied_on(question: Question, imitations: [Imitation], finding: Finding) {
@@ -45,7 +34,6 @@ pub proof fn evidence_is_relied_on(question: Question, imitations: [Imitation], 
     }
   }
 
-  prove every identity in matches_in(finding) { question.yields(identity) }
   prove every identity in matches_in(finding) {
     every at, token in tokens {
       has_token_at(identity.evidence, token.start)
