@@ -29,20 +29,29 @@ A `Rule` says that a token indicates a `:client`, an `:engine` or a `:platform`.
 
 | Field | Meaning |
 |-|-|
-| `token` | A name (`"Edg"`), several in a row (`"Mac OS X"`), or one with an exact version (`"Windows NT 6.1"`). Names match whole, in any ASCII case, inside comments or outside. |
+| `token` | A name (`"Edg"`), several in a row (`"Mac OS X"`), or one with an exact version (`"Windows NT 6.1"`). Names match whole, in any ASCII case, inside comments or outside, unless they have stars. |
 | `also` | Other tokens that all have to be there. |
+| `exceptions` | Tokens that stop this rule from matching, wherever they are in the string. The range doesn't apply to them, they aren't evidence, and the identity's other rules are unaffected. |
 | `at_least`, `below` | A range for `token`'s version, as in `at_least: "28"`. |
 | `version` | Where to read the identity's version: `:own` (the default), `:from("Version")` or `:unknown`. |
 
 A number after a name is read as its version. If the number is part of the name, as in `PlayStation 5/2.26`, keep the slash: `token: "PlayStation 5/"`.
 
+In any token that a table gives, a name may begin with `*`, end with it, or both. The star stands for any characters of that one name, or none, and never reaches into a version or another token. So `*bot` matches `bingbot/2.0` and `Bot`, but not `robots`, and the evidence is the whole token. It matches CUBOT phones too, unless the rule has `exceptions: ["CUBOT"]`. In the string that's identified, a star is an ordinary character.
+
 An `Imitation` says that one identity imitates another of its kind, and so wins when both match. That carries along a chain: if Edge imitates Chrome, and Chrome imitates Safari, Edge wins over Safari too.
 
+A table has no harmless tokens unless you give it some, as in `Table(rules, imitations).with_harmless(["Mozilla", "like Gecko"])`. They're written and matched like a rule's tokens, and all that they do is keep products off the answer's `unexplained` list. A second call replaces them.
+
 `Table(rules, imitations)` fails with `UnknownName` if an imitation names an identity that has no rule, and with `CircularImitation` if imitations form a circle. It fails with `BadRule`, which names the rule and its `flaw`, for:
-- a blank name, or a blank token, even in `also` or `:from`,
+- a blank name, or a blank token, even in `also`, `exceptions` or `:from`,
+- a star anywhere else in one of those tokens, or a name there that's only stars, as in `Go*bot`, `**bot`, `Android 4.*` and `*`,
+- an exception that occurs in `token` or in one of `also`, with that read as a string, as in `token: "Googlebot", exceptions: ["*bot"]`,
 - an `at_least` or a `below` that has no digit and no letter, such as `""` or `"*"` (every character outside ASCII is a letter),
 - an empty range, whose `at_least` isn't before its `below`, or
 - a `token` whose last word has a version that's outside the rule's range, as in `token: "App/1", at_least: "2"`.
+
+`with_harmless` fails with `BadHarmlessToken`, which has the `token` and its `flaw`, for one that's blank, or has such a star or such a name.
 
 ## The answer
 `identify(text)` returns a `Report`, whose `client`, `engine` and `platform` are each a `Finding`:
@@ -50,6 +59,10 @@ An `Imitation` says that one identity imitates another of its kind, and so wins 
 - `set_aside` lists the rest, each with the names that it's `imitated_by`.
 
 Each `Identity` has a `name`, perhaps a `version`, and its `evidence`: the tokens, with their offsets in the string. Identities share those, so each is a `Frozen<Token>`, which reads like a `Token`.
+
+The report's `unexplained` lists the products that are left over, which may be a client that your table lacks. Here a token is a product if it's outside all comments, or if a `/` follows its name. So in a comment, `Zed/1` is one, while `Pixel 7`, `rv:9` and a URL aren't. A product is unexplained unless it's evidence for a match of any kind, named or set aside, or part of an occurrence of a harmless token. They come in the string's order, with every repeat, and each is a `Frozen<Token>` with its `text`, `name`, `version` and `start`. They don't affect who is named.
+
+An empty list doesn't show that the client is the one that's named. A client that's only a word in a comment, or adds no token, isn't listed as unexplained.
 
 ## Parsing and versions
 `clientid.parse(text)` accepts any string, and returns its `tokens` and `comments`. `products()` gives the tokens that are outside comments. A comment has its `text`, its `remarks`, the index of its `parent` comment and of the `product` token that it follows, and `is_closed`.
@@ -65,7 +78,7 @@ Only these words mark a pre-release, whole and in any ASCII case: `a`, `alpha`, 
 NOTES.md has the rules for odd strings and versions.
 
 ## The demo
-demo/browsers.stet is a table to start from. It's far from complete, and a client that it lacks is taken for the one that it imitates: Samsung Internet for Chrome, say, and Opera on iOS for Safari. Build the demo with `stet build demo/main.stet -o tmp/demo`.
+demo/browsers.stet is a table to start from. It's far from complete, and a client that it lacks is taken for the one that it imitates: Samsung Internet for Chrome, say, and Opera on iOS for Safari. Their products are then printed after the platform, as in `unexplained: SamsungBrowser/23.0`. A name that ends in `bot`, `crawler` or `spider` is "Other robot", which wins over every browser, and loses to Googlebot. Build the demo with `stet build demo/main.stet -o tmp/demo`.
 
     $ echo 'Mozilla/5.0 (Linux; Android 13) AppleWebKit/537.36 Chrome/120.0 Safari/537.36 OPR/79.2' | tmp/demo
     client: Opera 79.2 [OPR/79.2]
@@ -83,19 +96,29 @@ An ordinary string takes about 7 µs with the demo's table. The package limits n
 
 For example, if 300 identities all use Chrome's token, a header of 8 KB that matches them all can take 15 MB or 40 ms, and one of 64 KB can take 130 MB or 0.3 s.
 
+A name with no star is looked up, but one with a star is compared with each different name in the string. So a star costs time even where it matches nothing, and a rule that begins with one is tried on every string.
+- On an ordinary string, a name with one star takes about 0.06 µs, and one with two 0.16 µs. A thousand rules like `*bot` take 60 µs, and a thousand like `*bot*` 160 µs.
+- On a hostile string, the time grows with its size times the number of starred names. Those thousand rules can take 15 ms for 8 KB, and 0.1 s for 64 KB, if they match nothing.
+- Each name that a star matches counts as a repeat of that word, and the limit on memory is the same. If 300 identities all use `*a*`, a header of 8 KB can take 0.15 s, and one of 64 KB 2 s.
+
+An exception or a harmless token takes time for each repeat of its words too, unless the string lacks one of them. Every harmless token is tried on every string, for about 0.02 µs if it has no star and isn't there.
+
 Building a table slows with the square of its imitations. It takes 0.2 s if 10,000 clients imitate Chrome.
 
 ## What's proved, and what's tested
-**Proved of the answer,** for any rules, imitations and string. The laws are in proved.stet, and src/meaning.stet defines their terms.
-- No match is lost or made up. An identity is in the answer exactly when one of its rules matches, with its `also` and its range. If anything of a kind matched, something of that kind is among the best.
+**Proved of the answer,** for any rules, imitations, harmless tokens and string. The laws are in proved.stet, and src/meaning.stet defines their terms.
+- No match is lost or made up. An identity is in the answer exactly when one of its rules matches, with its stars, its `also`, its range and its exceptions. If anything of a kind matched, something of that kind is among the best.
+- A rule never matches a string that has one of its exceptions, and then gives no evidence and no version.
+- No product goes unnoticed. It's listed as unexplained exactly when it's neither evidence nor harmless. The list has nothing else, and is in the string's order.
+- Harmless tokens never change which identities are named or set aside, nor their versions or evidence.
 - An imitator wins. A match is set aside exactly when another match imitates it, directly or through a chain, and `imitated_by` lists just those. All other matches are among the best, together.
 - An identity's evidence is just the tokens that its matching rules use, in the string's order. Its version is the highest that they read, and of equal ones the first.
 - Every list of names is sorted by bytes, with no repeats.
-- Reordering or repeating rules and imitations changes neither the report nor whether the table is accepted.
+- Reordering or repeating rules, imitations and harmless tokens changes neither the report nor whether the table is accepted.
 - A table is refused exactly when it has one of the mistakes that are listed under "The table".
 - If an accepted rule has no `also`, and its token ends in a version, it matches that token.
 
-These proofs begin at the tokens that `parse` finds in the string and in the rules. They trust it for all that the next list doesn't cover.
+These proofs begin at the tokens that `parse` finds in the string and in the rules. They trust it for all that the next list doesn't cover, such as whether a token is in a comment.
 
 **Proved of parsing,** for any string:
 - Each token's text is in the string, at the offset that it gives. The tokens are in order, and there's nothing but separators around them.
@@ -112,6 +135,7 @@ It's also proved that every call ends, and that none panics. All of the proofs a
 **Only tested:**
 - Which `/` or `:` begins a version, when a word is taken as the version of the word before it, which backslashes escape, and which tokens continue a phrase. These are compared with a plain model, on every short string of some chosen characters and on generated ones (tests/parsing.tests).
 - Comments, with their nesting, remarks and products, and `products()`.
-- What a refusal says, and which rule or imitation it names. If a table has several mistakes, that may depend on its order.
+- What a refusal says, and which rule, imitation or harmless token it names. If a table has several mistakes, that may depend on its order.
+- That a rule which is refused for an exception in its own tokens could never have matched (tests/model.tests).
 - How a hostile string's time and memory grow (tests/hostile.tests).
-- That the demo's table identifies fifteen real strings, and Chrome, Edge and Firefox on a desktop, Android and iOS (demo/browsers.tests), and that with it, hostile strings of a megabyte take under 30 seconds (test/demo.sh).
+- That the demo's table identifies some twenty real strings, robots, and Chrome, Edge and Firefox on a desktop, Android and iOS (demo/browsers.tests), and that with it, hostile strings of a megabyte take under 30 seconds (test/demo.sh).
