@@ -29,7 +29,7 @@ A `Rule` says that a token indicates a `:client`, an `:engine` or a `:platform`.
 
 | Field | Meaning |
 |-|-|
-| `token` | A name (`"Edg"`), several in a row (`"Mac OS X"`), or one with an exact version (`"Windows NT 6.1"`). Names match whole, in any ASCII case, inside comments or outside, unless they have stars. |
+| `token` | A name (`"Edg"`), several in a row (`"Mac OS X"`), or one with an exact version (`"Windows NT 6.1"`). Names match in any ASCII case, inside comments or outside, and whole unless they have stars. |
 | `also` | Other tokens that all have to be there. |
 | `exceptions` | Tokens that stop this rule from matching, wherever they are in the string. The range doesn't apply to them, they aren't evidence, and the identity's other rules are unaffected. |
 | `at_least`, `below` | A range for `token`'s version, as in `at_least: "28"`. |
@@ -78,7 +78,7 @@ Only these words mark a pre-release, whole and in any ASCII case: `a`, `alpha`, 
 NOTES.md has the rules for odd strings and versions.
 
 ## The demo
-demo/browsers.stet is a table to start from. It's far from complete, and a client that it lacks is taken for the one that it imitates: Samsung Internet for Chrome, say, and Opera on iOS for Safari. Their products are then printed after the platform, as in `unexplained: SamsungBrowser/23.0`. A name that ends in `bot`, `crawler` or `spider` is "Other robot", which wins over every browser, and loses to Googlebot. Build the demo with `stet build demo/main.stet -o tmp/demo`.
+demo/browsers.stet is a table to start from. It's far from complete, and a client that it lacks is taken for the one that it imitates: Samsung Internet for Chrome, say, and Opera on iOS for Safari. Their products are then printed after the platform, as in `unexplained: SamsungBrowser/23.0`. A name that ends in `bot`, `crawler` or `spider` is "Other robot", which wins over every browser, and loses to Googlebot. The rule for `*bot` has the exception `CUBOT`. Build the demo with `stet build demo/main.stet -o tmp/demo`.
 
     $ echo 'Mozilla/5.0 (Linux; Android 13) AppleWebKit/537.36 Chrome/120.0 Safari/537.36 OPR/79.2' | tmp/demo
     client: Opera 79.2 [OPR/79.2]
