@@ -17,6 +17,8 @@ None.
 11. No product goes unnoticed. It's listed as unexplained exactly when it's neither evidence nor harmless.
 12. A rule never matches a string that has one of its exceptions.
 13. Harmless tokens never change which identities are named or set aside, nor their versions or evidence.
+14. A string from a log that writes spaces as `+` gets the same identities and versions as the string with spaces.
+15. Unless the caller says that a string is from such a log, `+` is an ordinary character.
 
 ## Other rules
 Parsing:
@@ -52,6 +54,10 @@ Unexplained products:
 - A token in a comment is a product if a `/` follows its name, even with no version (`Zed/`). An address with no `://`, such as `a.b/c`, is one too.
 - A URL outside all comments is a product, and so is a token in square brackets there.
 - Evidence and harmless tokens explain just the tokens that they matched, and not others of the same name. An exception explains nothing.
+
+Logs that write spaces as `+`:
+- A token's text is as the log wrote it, since evidence has to be really in the string (rule 5). So `Android+13` has the name `Android` and the version `13`, and keeps its `+` in the evidence and among the unexplained products.
+- The demo takes `--plus` just once. A second one is refused like any other argument.
 
 Ranking:
 - Imitation carries along a chain, even through a client that didn't match. If Edge imitates Chrome and Chrome imitates Safari, then Edge wins over Safari in a string with no Chrome token.
