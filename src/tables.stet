@@ -1,5 +1,6 @@
 // The caller's table, and the answer that it gives for a string.
 import ./findings { Finding }
+import ./logs
 import ./meaning {
   are_valid_patterns, ask, has_rules_for, imitates, is_sorted_by_name, is_evidence, is_harmless,
   is_valid_pattern, is_valid_table, unexplained_in,
@@ -132,8 +133,9 @@ fn parse_harmless(token: Str) -> Pattern {
   Pattern.parse(token) catch flaw { fail BadHarmlessToken { token, flaw } }
 }
 
-// Names the best-supported client, engine and platform in a user-agent string.
-pub fn Table.identify(self, text: Str) -> Report {
+// Names the best-supported client, engine and platform in a user-agent string. Set `plus_is_space`
+// if it's from a log that writes each space as "+", as IIS does.
+pub fn Table.identify(self, text: Str, plus_is_space: Bool = false) -> Report {
   claim every kind: Kind {
     ask(@rules, kind, text).has_answer(@imitations, result.of(kind))
   }
@@ -142,7 +144,7 @@ pub fn Table.identify(self, text: Str) -> Report {
   claim every kind: Kind { has_real_evidence(result.of(kind), text) }
   claim identical(result.unexplained, unexplained_in(@rules, @harmless_tokens, text))
 
-  index = TokenIndex(tokens_in(text))
+  index = TokenIndex(tokens_in(text, plus_is_space))
   client = @clients.find(index)
   engine = @engines.find(index)
   platform = @platforms.find(index)
@@ -174,7 +176,9 @@ pub fn Table.identify(self, text: Str) -> Report {
 }
 
 // The comments are freed before the tokens are indexed.
-fn tokens_in(text: Str) -> List<syntax.Token> { syntax.parse(text).tokens }
+fn tokens_in(text: Str, plus_is_space: Bool) -> List<syntax.Token> {
+  if plus_is_space { logs.tokens_in(text) } else { syntax.parse(text).tokens }
+}
 
 fn check_names(rules: [Rule], imitations: [Imitation]) {
   claim succeeds == has_rules_for(rules, imitations)

@@ -15,8 +15,13 @@ fn app_tokens(count: Size) -> Text { List.filled_by(count, i => "app{i} ").join(
 fn client(token: Str) -> Rule { Rule { kind: :client, name: "App", token } }
 
 // The test fails if this goes over the limits.
-fn count_clients(known: Table, text: Str, limits: tasks.Limits) -> Int {
-  tasks.isolated(limits: limits, () => known.identify(text).client.best.size)
+fn count_clients(
+  known: Table,
+  text: Str,
+  limits: tasks.Limits,
+  plus_is_space: Bool = false,
+) -> Int {
+  tasks.isolated(limits: limits, () => known.identify(text, plus_is_space).client.best.size)
 }
 
 test "a header of 8 KB that claims to be a hundred of Chrome's imitators fits in 8 MB" {
@@ -44,6 +49,14 @@ test "whatever a string repeats, its memory is within the limit" {
   text = app_tokens(count) + "c c/1" + filler.repeat(514)
   limits = tasks.Limits { memory: memory_allowed(text, count) }
   expect count_clients(apps(count, rule), text, limits) == count
+}
+
+test "a string from a log is within the same limit on memory" {
+  pieces = ["c", "1", "+", "/", "("]
+  count = each(1, 30)
+  text = app_tokens(count) + "c+c/1" + (each(pieces) + each(pieces)).repeat(514)
+  limits = tasks.Limits { memory: memory_allowed(text, count) }
+  expect count_clients(apps(count, client("*c*")), text, limits, plus_is_space: true) == count
 }
 
 test "a header of 8 KB that only repeats Chrome's token is quick, with 2000 of its imitators" {

@@ -90,17 +90,26 @@ test "the answer is the model's, in any order of the table" (
     random_tokens + echoes.filter_map(echo => echo).flat_map(echo => echo.tokens(model_rules))
   text = spell(tokens)
   var harmless_tokens = harmless.map(phrase => spell(phrase))
-  report = Table(rules, imitations).with_harmless(harmless_tokens).identify(text)
+  known = Table(rules, imitations).with_harmless(harmless_tokens)
+  report = known.identify(text)
   expected = model_matches(model_rules, listed, tokens)
-  expect report.of(kind).best.map(identity => as_match(identity, []))
-    == expected.filter(found => found.imitated_by.is_empty())
-  expect report.of(kind).set_aside.map(entry => as_match(entry.identity, entry.imitated_by))
-    == expected.filter(found => not found.imitated_by.is_empty())
-  expect Kind.all.all(other => other == kind or report.of(other).best.is_empty())
-  expect report.unexplained.map(token => Int(token.start))
-    == model_unexplained(expected, harmless, tokens)
 
-  var rng = random.new(seed)
+  // The answer is the same from a log, whichever of the spaces are written as "+".
+  var rng = random.new(seed), logged = ""
+  for c in text.chars {
+    logged.push_char(if c == ' ' and rng.below(4) > 0 { '+' } else { c })
+  }
+
+  for answer in [report, known.identify(logged, plus_is_space: true)] {
+    expect answer.of(kind).best.map(identity => as_match(identity, []))
+      == expected.filter(found => found.imitated_by.is_empty())
+    expect answer.of(kind).set_aside.map(entry => as_match(entry.identity, entry.imitated_by))
+      == expected.filter(found => not found.imitated_by.is_empty())
+    expect Kind.all.all(other => other == kind or answer.of(other).best.is_empty())
+    expect answer.unexplained.map(token => Int(token.start))
+      == model_unexplained(expected, harmless, tokens)
+  }
+
   rng.shuffle(edit rules)
   rng.shuffle(edit imitations)
   rng.shuffle(edit harmless_tokens)
