@@ -1,8 +1,8 @@
 import clientid { Kind, Table }
 
-fn summary(text: Str) -> Text {
-  report = Table(rules, imitations).identify(text)
-  expect Table(rules.reversed(), imitations.reversed()).identify(text) == report
+fn summary(text: Str, plus_is_space: Bool = false) -> Text {
+  report = Table(rules, imitations).identify(text, plus_is_space)
+  expect Table(rules.reversed(), imitations.reversed()).identify(text, plus_is_space) == report
 
   var kinds = List<Text>()
   for kind in Kind.all {
@@ -74,6 +74,7 @@ test "real clients are told from those that they imitate" {
 
   expect summary(text) == expected
   expect summary(text.replace(each("(", ")"), " ")) == expected
+  expect summary(text.replace(" ", "+"), plus_is_space: true) == expected
 }
 
 const android = "Mozilla/5.0 (Linux; Android 10; K)"

@@ -1,12 +1,19 @@
-// Explains each user-agent string on standard input, which has one on each line.
+// Explains each user-agent string on standard input, which has one on each line. With --plus,
+// they're from a log that writes each space as "+".
 import clientid { Finding, Identity, Kind, Table }
 import io
 import ./browsers
 
-fn main() {
+fn main() -> u8 {
+  plus_is_space = match Env.args() {
+    [] => false
+    ["--plus"] => true
+    else => return io.report(2, "usage: demo [--plus] < strings")
+  }
+
   known = Table(browsers.rules, browsers.imitations).with_harmless(browsers.harmless)
   io.each_stdin_line(line => {
-    report = known.identify(line.utf8_lossy())
+    report = known.identify(line.utf8_lossy(), plus_is_space)
     for kind in Kind.all { print_finding(kind, report.of(kind)) }
     if not report.unexplained.is_empty() {
       Console.print("unexplained: {report.unexplained.map(token => token.text).join(", ")}")
@@ -14,6 +21,8 @@ fn main() {
 
     Console.print("")
   })
+
+  0
 }
 
 fn print_finding(kind: Kind, finding: Finding) {

@@ -1,6 +1,6 @@
 #!/bin/sh
-# Runs the built demo on README.md's example and two phones, and then on hostile strings of about a
-# megabyte.
+# Runs the built demo on README.md's example and two phones, a log and wrong arguments, and then on
+# hostile strings of about a megabyte.
 set -eu
 
 work=$(mktemp -d)
@@ -46,11 +46,61 @@ unexplained: SamsungBrowser/23.0, FBAV/445.0
 
 END
 
+cat >"$work/log" <<'END'
+Mozilla/5.0+(X11;+Linux+x86_64)+AppleWebKit/537.36+(KHTML,+like+Gecko)+Chrome/120.0+Safari/537.36
+Mozilla/5.0+(compatible;+Googlebot/2.1;++http://www.google.com/bot.html)
+END
+"$work/demo" --plus <"$work/log" >"$work/output"
+diff - "$work/output" <<'END'
+client: Chrome 120.0 [Chrome/120.0]
+  not Safari [Safari/537.36], imitated by Chrome
+engine: Blink 120.0 [Chrome/120.0]
+  not Gecko [Gecko], imitated by Blink, WebKit
+  not WebKit 537.36 [AppleWebKit/537.36], imitated by Blink
+platform: Linux [Linux]
+
+client: Googlebot 2.1 [Googlebot/2.1]
+  not Other robot 2.1 [Googlebot/2.1], imitated by Googlebot
+engine: unknown
+platform: unknown
+
+END
+
+"$work/demo" <"$work/log" >"$work/output"
+diff - "$work/output" <<'END'
+client: unknown
+engine: unknown
+platform: unknown
+unexplained: +AppleWebKit/537.36+, +Chrome/120.0+Safari/537.36
+
+client: Other robot 2.1 [+Googlebot/2.1]
+engine: unknown
+platform: unknown
+
+END
+
+# The demo shares its input with `cat`, which gets all that it didn't read.
+is_refused() {
+  status=0
+  { "$work/demo" "$@" >"$work/output" 2>"$work/error" || status=$?; cat >"$work/unread"; } <"$work/log"
+  test "$status" = 2
+  test ! -s "$work/output"
+  echo 'usage: demo [--plus] < strings' | diff - "$work/error"
+  diff "$work/log" "$work/unread"
+}
+
+is_refused --pluss
+is_refused --help
+is_refused ''
+is_refused "$(printf '\377')"
+is_refused --plus log.txt
+is_refused --plus --plus
+
 repeat() { yes "$1" | head -n "$2" | tr -d '\n'; }
 
 # Work that grew with the square of the string's size would overrun the time limit.
 edge_still_wins() {
-  { cat; echo ' Edg/10'; } | timeout 30 "$work/demo" >"$work/output"
+  { cat; echo ' Edg/10'; } | timeout 30 "$work/demo" "$@" >"$work/output"
   test "$(head -n 1 "$work/output")" = 'client: Edge 10 [Edg/10]'
 }
 
@@ -64,6 +114,10 @@ seq -f 'name%g' 100000 | tr '\n' ' ' | edge_still_wins
 { printf 'x'; repeat 'bo' 500000; } | edge_still_wins
 { seq -f 'x%gbot' 100000 | tr '\n' ' '; printf 'CUBOT'; } | edge_still_wins
 printf '\377\000(\300' | edge_still_wins
+repeat '+' 1000000 | edge_still_wins --plus
+repeat 'Mac+OS+' 150000 | edge_still_wins --plus
+repeat 'Chrome+99+Safari+Version/1+' 40000 | edge_still_wins --plus
+printf '\377+1+\000(+\300+' | edge_still_wins --plus
 
 # Each of these names is different, and a star matches them all.
 seq -f 'x%gbot/1' 100000 | tr '\n' ' ' | timeout 30 "$work/demo" >"$work/output"
