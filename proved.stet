@@ -1,7 +1,7 @@
 // Laws about building a table and then using it. This file is only here for its proofs.
 import ./src/meaning {
   are_valid_patterns, ask, counts_as_product, is_harmless, is_hit, is_unexplained, occurs,
-  is_valid_table, name_fits, tokens_of, unexplained_in, written_version,
+  is_valid_table, name_fits, tokens_of, tokens_read, unexplained_in, written_version,
 }
 import ./src/proofs/order {
   answer_ignores_order, have_same_items, unexplained_ignores_order, validity_ignores_order,
@@ -20,20 +20,21 @@ pub fn the_answer_is_exact(
   imitations: [Imitation],
   harmless: [Text],
   text: Str,
+  plus_is_space: Bool,
 ) -> Report? {
   claim (result is not none) == (is_valid_table(rules, imitations) and are_valid_patterns(harmless))
   claim if result is some(report) {
     every kind: Kind {
-      ask(rules, kind, text).has_answer(imitations, report.of(kind))
+      ask(rules, kind, text, plus_is_space).has_answer(imitations, report.of(kind))
     }
   }
 
   claim if result is some(report) {
-    identical(report.unexplained, unexplained_in(rules, harmless, text))
+    identical(report.unexplained, unexplained_in(rules, harmless, text, plus_is_space))
   }
 
   known = (Table(rules, imitations).with_harmless(harmless)) catch _ { return none }
-  known.identify(text)
+  known.identify(text, plus_is_space)
 }
 
 // Each match is either named or set aside, and if anything matched, something is named.
@@ -41,9 +42,10 @@ pub fn no_match_is_lost_or_made_up(
   rules: [Rule],
   imitations: [Imitation],
   text: Str,
+  plus_is_space: Bool,
   kind: Kind,
 ) -> Report {
-  spec question = ask(rules, kind, text)
+  spec question = ask(rules, kind, text, plus_is_space)
 
   claim succeeds == is_valid_table(rules, imitations)
   claim if succeeds {
@@ -58,11 +60,16 @@ pub fn no_match_is_lost_or_made_up(
     }
   }
 
-  Table(rules, imitations).identify(text)
+  Table(rules, imitations).identify(text, plus_is_space)
 }
 
 // Wherever a table lists an imitation, the original is never named while its imitator matches.
-pub fn an_imitator_always_wins(rules: [Rule], imitations: [Imitation], text: Str) -> Report {
+pub fn an_imitator_always_wins(
+  rules: [Rule],
+  imitations: [Imitation],
+  text: Str,
+  plus_is_space: Bool,
+) -> Report {
   claim succeeds == is_valid_table(rules, imitations)
   claim if succeeds {
     every imitation in imitations {
@@ -74,13 +81,13 @@ pub fn an_imitator_always_wins(rules: [Rule], imitations: [Imitation], text: Str
 
   claim if succeeds {
     every imitation in imitations {
-      if ask(rules, imitation.kind, text).matches(imitation.name) {
+      if ask(rules, imitation.kind, text, plus_is_space).matches(imitation.name) {
         not is_named(result.of(imitation.kind).best, imitation.imitates)
       }
     }
   }
 
-  Table(rules, imitations).identify(text)
+  Table(rules, imitations).identify(text, plus_is_space)
 }
 
 // A match that nothing is said to imitate is always named, whatever else matches. This doesn't
@@ -89,18 +96,20 @@ pub fn an_unranked_match_is_named(
   rules: [Rule],
   imitations: [Imitation],
   text: Str,
+  plus_is_space: Bool,
   kind: Kind,
 ) -> Report {
   claim succeeds == is_valid_table(rules, imitations)
   claim if succeeds {
     every name: Text {
-      if ask(rules, kind, text).matches(name) and not is_imitated(imitations, kind, name) {
+      if ask(rules, kind, text, plus_is_space).matches(name)
+          and not is_imitated(imitations, kind, name) {
         is_named(result.of(kind).best, name)
       }
     }
   }
 
-  Table(rules, imitations).identify(text)
+  Table(rules, imitations).identify(text, plus_is_space)
 }
 
 // A token that ends in a version matches no other version, so a rule that missed its own token
@@ -120,7 +129,7 @@ pub fn a_rule_matches_its_own_token(rules: [Rule], imitations: [Imitation], rule
     }
 
     prove is_hit(rule, tokens_of(rule.token), 0)
-    prove ask(rules, rule.kind, rule.token).matches(rule.name)
+    prove ask(rules, rule.kind, rule.token, false).matches(rule.name)
   }
 
   Table(rules, imitations).identify(rule.token)
@@ -140,8 +149,9 @@ pub fn no_product_goes_unnoticed(
   imitations: [Imitation],
   harmless: [Text],
   text: Str,
+  plus_is_space: Bool,
 ) -> Report {
-  spec tokens = tokens_of(text)
+  spec tokens = tokens_read(text, plus_is_space)
 
   claim succeeds == (is_valid_table(rules, imitations) and are_valid_patterns(harmless))
   claim if succeeds {
@@ -155,11 +165,23 @@ pub fn no_product_goes_unnoticed(
     }
   }
 
-  report = Table(rules, imitations).with_harmless(harmless).identify(text)
-  proof parsed_offsets_rise(text)
-  proof evidence_is_relied_on(ask(rules, :client, text), imitations, report.of(:client))
-  proof evidence_is_relied_on(ask(rules, :engine, text), imitations, report.of(:engine))
-  proof evidence_is_relied_on(ask(rules, :platform, text), imitations, report.of(:platform))
+  report = Table(rules, imitations).with_harmless(harmless).identify(text, plus_is_space)
+  proof parsed_offsets_rise(text, plus_is_space)
+  proof evidence_is_relied_on(
+    ask(rules, :client, text, plus_is_space),
+    imitations,
+    report.of(:client),
+  )
+  proof evidence_is_relied_on(
+    ask(rules, :engine, text, plus_is_space),
+    imitations,
+    report.of(:engine),
+  )
+  proof evidence_is_relied_on(
+    ask(rules, :platform, text, plus_is_space),
+    imitations,
+    report.of(:platform),
+  )
   prove every at, token in tokens {
     has_token_at(report.unexplained, token.start) == is_unexplained(rules, harmless, tokens, at)
   } by {
@@ -174,20 +196,21 @@ pub fn an_exception_always_stops_its_rule(
   rules: [Rule],
   imitations: [Imitation],
   text: Str,
+  plus_is_space: Bool,
   kind: Kind,
 ) -> Report {
   claim succeeds == is_valid_table(rules, imitations)
   claim if succeeds {
     every identity in matches_in(result.of(kind)) {
       any rule in rules {
-        rule.kind == kind
-          and rule.name == identity.name
-          and every exception in rule.exceptions { not occurs(exception, tokens_of(text)) }
+        rule.kind == kind and rule.name == identity.name and every exception in rule.exceptions {
+          not occurs(exception, tokens_read(text, plus_is_space))
+        }
       }
     }
   }
 
-  Table(rules, imitations).identify(text)
+  Table(rules, imitations).identify(text, plus_is_space)
 }
 
 // So the laws above that have no harmless tokens hold with any.
@@ -196,20 +219,21 @@ pub fn harmless_tokens_change_no_finding(
   imitations: [Imitation],
   harmless: [Text],
   text: Str,
+  plus_is_space: Bool,
 ) -> (Report, Report) {
   claim succeeds == (is_valid_table(rules, imitations) and are_valid_patterns(harmless))
   claim if succeeds {
     every kind: Kind { identical(result.0.of(kind), result.1.of(kind)) }
   }
 
-  plain = Table(rules, imitations).identify(text)
-  quieter = Table(rules, imitations).with_harmless(harmless).identify(text)
+  plain = Table(rules, imitations).identify(text, plus_is_space)
+  quieter = Table(rules, imitations).with_harmless(harmless).identify(text, plus_is_space)
   prove every kind: Kind { identical(plain.of(kind), quieter.of(kind)) } by {
     answer_ignores_order(
-      ask(rules, kind, text),
+      ask(rules, kind, text, plus_is_space),
       imitations,
       plain.of(kind),
-      ask(rules, kind, text),
+      ask(rules, kind, text, plus_is_space),
       imitations,
       quieter.of(kind),
     )
@@ -227,6 +251,7 @@ pub fn order_never_matters(
   reordered_imitations: [Imitation],
   reordered_harmless: [Text],
   text: Str,
+  plus_is_space: Bool,
 ) -> (Report?, Report?) {
   spec is_reordered = have_same_items(rules, reordered_rules)
     and have_same_items(imitations, reordered_imitations)
@@ -244,17 +269,17 @@ pub fn order_never_matters(
           harmless,
           reordered_rules,
           reordered_harmless,
-          tokens_of(text),
-          tokens_of(text).size,
+          tokens_read(text, plus_is_space),
+          tokens_read(text, plus_is_space).size,
         )
       }
 
       prove every kind: Kind { identical(a.of(kind), b.of(kind)) } by {
         answer_ignores_order(
-          ask(rules, kind, text),
+          ask(rules, kind, text, plus_is_space),
           imitations,
           a.of(kind),
-          ask(reordered_rules, kind, text),
+          ask(reordered_rules, kind, text, plus_is_space),
           reordered_imitations,
           b.of(kind),
         )
@@ -263,7 +288,9 @@ pub fn order_never_matters(
   }
 
   (
-    the_answer_is_exact(rules, imitations, harmless, text),
-    the_answer_is_exact(reordered_rules, reordered_imitations, reordered_harmless, text),
+    the_answer_is_exact(rules, imitations, harmless, text, plus_is_space),
+    the_answer_is_exact(
+      reordered_rules, reordered_imitations, reordered_harmless, text, plus_is_space,
+    ),
   )
 }

@@ -18,6 +18,20 @@ pub spec fn tokens_of(text: Str) -> [SharedToken] {
   }
 }
 
+// The tokens that a string is identified by. From a log, they're those of the string with spaces,
+// each with the text that the log has in its place.
+pub spec fn tokens_read(text: Str, plus_is_space: Bool) -> [SharedToken] {
+  opaque
+
+  if not plus_is_space { return tokens_of(text) }
+  tokens_of(text.replace("+", " ")).map(token => Frozen.of(as_written(token, text)))
+}
+
+pub spec fn as_written(token: Token, text: Str) -> Token {
+  written = text.slice(token.start, token.start + token.text.size) else return token
+  Token { ..token, text: written }
+}
+
 pub spec fn shared(tokens: [Token]) -> [SharedToken] { tokens.map(token => Frozen.of(token)) }
 
 // Whether a rule's token, such as "Mac OS X", is among a string's tokens at this position.
@@ -117,8 +131,8 @@ pub spec fn uses_token(rule: Rule, tokens: [SharedToken], role: Role, at: Int) -
 // A string's tokens, and the rules and the kind that it's asked about.
 pub spec data Question { rules: [Rule], kind: Kind, tokens: [SharedToken] }
 
-pub spec fn ask(rules: [Rule], kind: Kind, text: Str) -> Question {
-  Question { rules, kind, tokens: tokens_of(text) }
+pub spec fn ask(rules: [Rule], kind: Kind, text: Str, plus_is_space: Bool) -> Question {
+  Question { rules, kind, tokens: tokens_read(text, plus_is_space) }
 }
 
 // Whether this is a rule for that identity, and it matches.
@@ -263,8 +277,14 @@ pub spec fn unexplained_before(
   }
 }
 
-pub spec fn unexplained_in(rules: [Rule], harmless: [Text], text: Str) -> [SharedToken] {
-  unexplained_before(rules, harmless, tokens_of(text), tokens_of(text).size)
+pub spec fn unexplained_in(
+  rules: [Rule],
+  harmless: [Text],
+  text: Str,
+  plus_is_space: Bool,
+) -> [SharedToken] {
+  tokens = tokens_read(text, plus_is_space)
+  unexplained_before(rules, harmless, tokens, tokens.size)
 }
 
 // Whether a table has to be accepted. A Ranking can honor the imitations unless they form a circle.

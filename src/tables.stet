@@ -3,7 +3,7 @@ import ./findings { Finding }
 import ./logs
 import ./meaning {
   are_valid_patterns, ask, has_rules_for, imitates, is_sorted_by_name, is_evidence, is_harmless,
-  is_valid_pattern, is_valid_table, unexplained_in,
+  is_valid_pattern, is_valid_table, shared, tokens_read, unexplained_in,
 }
 import ./patterns { Pattern, SharedToken, TokenFlaw, TokenIndex }
 import ./ranking { CircularImitation, Imitation, Ranking, is_named }
@@ -137,22 +137,22 @@ fn parse_harmless(token: Str) -> Pattern {
 // if it's from a log that writes each space as "+", as IIS does.
 pub fn Table.identify(self, text: Str, plus_is_space: Bool = false) -> Report {
   claim every kind: Kind {
-    ask(@rules, kind, text).has_answer(@imitations, result.of(kind))
+    ask(@rules, kind, text, plus_is_space).has_answer(@imitations, result.of(kind))
   }
 
   claim every kind: Kind { is_ranked_by(result.of(kind), @section(kind).order) }
   claim every kind: Kind { has_real_evidence(result.of(kind), text) }
-  claim identical(result.unexplained, unexplained_in(@rules, @harmless_tokens, text))
+  claim identical(result.unexplained, unexplained_in(@rules, @harmless_tokens, text, plus_is_space))
 
   index = TokenIndex(tokens_in(text, plus_is_space))
   client = @clients.find(index)
   engine = @engines.find(index)
   platform = @platforms.find(index)
 
-  proof parsed_offsets_rise(text)
-  proof evidence_is_relied_on(ask(@rules, :client, text), @imitations, client)
-  proof evidence_is_relied_on(ask(@rules, :engine, text), @imitations, engine)
-  proof evidence_is_relied_on(ask(@rules, :platform, text), @imitations, platform)
+  proof parsed_offsets_rise(text, plus_is_space)
+  proof evidence_is_relied_on(ask(@rules, :client, text, plus_is_space), @imitations, client)
+  proof evidence_is_relied_on(ask(@rules, :engine, text, plus_is_space), @imitations, engine)
+  proof evidence_is_relied_on(ask(@rules, :platform, text, plus_is_space), @imitations, platform)
 
   var explained = Explained(text)
   explained.add_matches(client)
@@ -177,6 +177,9 @@ pub fn Table.identify(self, text: Str, plus_is_space: Bool = false) -> Report {
 
 // The comments are freed before the tokens are indexed.
 fn tokens_in(text: Str, plus_is_space: Bool) -> List<syntax.Token> {
+  claim identical(shared(result), tokens_read(text, plus_is_space))
+  claim every token in result { token.is_in(text) }
+
   if plus_is_space { logs.tokens_in(text) } else { syntax.parse(text).tokens }
 }
 

@@ -20,7 +20,9 @@ pub spec fn offsets_rise(tokens: [SharedToken]) -> Bool {
   }
 }
 
-pub proof fn parsed_offsets_rise(text: Str) { claim offsets_rise(tokens_of(text)) }
+pub proof fn parsed_offsets_rise(text: Str, plus_is_space: Bool) {
+  claim offsets_rise(tokens_read(text, plus_is_space))
+}
 
 // A finding's evidence is just the tokens that the matching rules of its kind rely on.
 pub proof fn evidence_is_relied_on(question: Question, imitations: [Imitation], finding: Finding) {
