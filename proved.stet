@@ -1,10 +1,15 @@
 // Laws about building a table and then using it. This file is only here for its proofs.
+import ./src/logs { has_spaces_for_plus_signs }
 import ./src/meaning {
-  are_valid_patterns, ask, counts_as_product, is_harmless, is_hit, is_unexplained, occurs,
-  is_valid_table, name_fits, tokens_of, tokens_read, unexplained_in, written_version,
+  Question, are_valid_patterns, ask, counts_as_product, is_harmless, is_hit, is_unexplained, occurs,
+  is_valid_table, name_fits, tokens_of, tokens_read, unexplained_before, unexplained_in,
+  written_version,
 }
 import ./src/proofs/order {
   answer_ignores_order, have_same_items, unexplained_ignores_order, validity_ignores_order,
+}
+import ./src/proofs/spacing {
+  answer_ignores_text, findings_read_alike, read_alike, tokens_read_alike, unexplained_ignores_text,
 }
 import ./src/ranking { Imitation, is_imitated, is_named }
 import ./src/rules { Kind, Rule }
@@ -240,6 +245,66 @@ pub fn harmless_tokens_change_no_finding(
   }
 
   (plain, quieter)
+}
+
+// A log's string gets the answer of the string with spaces. Only a token's text may differ.
+pub fn a_log_is_read_as_if_it_had_spaces(
+  rules: [Rule],
+  imitations: [Imitation],
+  harmless: [Text],
+  logged: Str,
+  spaced: Str,
+) -> (Report, Report) {
+  proved require has_spaces_for_plus_signs(spaced.bytes, logged.bytes)
+
+  claim succeeds == (is_valid_table(rules, imitations) and are_valid_patterns(harmless))
+  claim if succeeds {
+    every kind: Kind { findings_read_alike(result.0.of(kind), result.1.of(kind)) }
+  }
+
+  claim if succeeds { read_alike(result.0.unexplained, result.1.unexplained) }
+
+  known = Table(rules, imitations).with_harmless(harmless)
+  from_log = known.identify(logged, plus_is_space: true)
+  ordinary = known.identify(spaced)
+  proof tokens_read_alike(logged, spaced)
+  prove every kind: Kind { findings_read_alike(from_log.of(kind), ordinary.of(kind)) } by {
+    answer_ignores_text(
+      ask(rules, kind, logged, true),
+      from_log.of(kind),
+      ask(rules, kind, spaced, false),
+      ordinary.of(kind),
+      imitations,
+    )
+  }
+
+  spec tokens = tokens_read(logged, true)
+  proof unexplained_ignores_text(rules, harmless, tokens, tokens_read(spaced, false), tokens.size)
+  (from_log, ordinary)
+}
+
+// A caller that doesn't ask is answered from the tokens of the string as it stands, and `parse`
+// never ends one of those at a "+".
+pub fn a_plus_sign_is_ordinary_unless_asked(
+  rules: [Rule],
+  imitations: [Imitation],
+  harmless: [Text],
+  text: Str,
+) -> Report {
+  spec tokens = tokens_of(text)
+
+  claim succeeds == (is_valid_table(rules, imitations) and are_valid_patterns(harmless))
+  claim if succeeds {
+    every kind: Kind {
+      Question { rules, kind, tokens }.has_answer(imitations, result.of(kind))
+    }
+  }
+
+  claim if succeeds {
+    identical(result.unexplained, unexplained_before(rules, harmless, tokens, tokens.size))
+  }
+
+  Table(rules, imitations).with_harmless(harmless).identify(text)
 }
 
 // Two tables that list the same things are both refused, or give the very same report.

@@ -142,6 +142,7 @@ pub fn Table.identify(self, text: Str, plus_is_space: Bool = false) -> Report {
 
   claim every kind: Kind { is_ranked_by(result.of(kind), @section(kind).order) }
   claim every kind: Kind { has_real_evidence(result.of(kind), text) }
+  claim every token in result.unexplained { token.is_in(text) }
   claim identical(result.unexplained, unexplained_in(@rules, @harmless_tokens, text, plus_is_space))
 
   index = TokenIndex(tokens_in(text, plus_is_space))

@@ -106,7 +106,7 @@ proof fn identities_agree(a: Question, xs: [Identity], b: Question, ys: [Identit
   prove every y in ys { is_named(xs, y.name) }
 }
 
-proof fn names_agree(xs: [Text], ys: [Text]) {
+pub proof fn names_agree(xs: [Text], ys: [Text]) {
   require is_ascending(xs), is_ascending(ys), every name: Text { xs.has(name) == ys.has(name) }
   claim identical(xs, ys)
 }
