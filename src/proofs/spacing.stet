@@ -41,9 +41,6 @@ pub spec fn findings_read_alike(a: Finding, b: Finding) -> Bool {
 pub proof fn tokens_read_alike(logged: Str, spaced: Str) {
   require has_spaces_for_plus_signs(spaced.bytes, logged.bytes)
   claim read_alike(tokens_read(logged, true), tokens_read(spaced, false))
-
-  only_plus_signs_change(logged.bytes)
-  prove logged.replace("+", " ") == spaced.bytes
 }
 
 proof fn rules_ignore_text(a: [SharedToken], b: [SharedToken]) {
@@ -60,14 +57,6 @@ proof fn rules_ignore_text(a: [SharedToken], b: [SharedToken]) {
   claim every pattern: Text {
     every at in 0..a.size { covers(pattern, a, at) == covers(pattern, b, at) }
   }
-
-  prove every pattern: Text {
-    every first: Int { occurs_at(pattern, a, first) == occurs_at(pattern, b, first) }
-  }
-
-  prove every rule: Rule {
-    every first: Int { is_hit(rule, a, first) == is_hit(rule, b, first) }
-  }
 }
 
 pub proof fn answer_ignores_text(
@@ -82,7 +71,6 @@ pub proof fn answer_ignores_text(
   claim findings_read_alike(finding_a, finding_b)
 
   rules_ignore_text(a.tokens, b.tokens)
-  prove every name: Text { a.matches(name) == b.matches(name) }
   prove every winner: Text {
     every loser: Text {
       a.sets_aside(imitations, winner, loser) == b.sets_aside(imitations, winner, loser)
@@ -131,13 +119,11 @@ proof fn identities_ignore_text(a: Question, xs: [Identity], b: Question, ys: [I
   claim identities_read_alike(xs, ys)
 
   names_agree(xs.map(x => x.name), ys.map(y => y.name))
-  prove xs.size == ys.size and every at, x in xs { x.name == ys[at].name }
   prove every at, x in xs { read_alike(x.evidence, ys[at].evidence) } by {
     used_ignores_text(a, b, x.name, :evidence, a.tokens.size)
   }
 
   prove every at, x in xs { identical(x.version, ys[at].version) } by {
-    used_ignores_text(a, b, x.name, :version, a.tokens.size)
     highest_ignores_text(
       x.version,
       a.used_by(x.name, :version, a.tokens.size),
