@@ -64,6 +64,18 @@ The report's `unexplained` lists the products that are left over, which may be a
 
 An empty list doesn't show that the client is the one that's named. A client that's only a word in a comment, or adds no token, isn't listed as unexplained.
 
+## Reading a log
+IIS writes each space of a user-agent string as `+` in its logs. Pass that field as it is, with `plus_is_space: true`. The same table serves both kinds of string.
+
+```stet
+field = "Mozilla/5.0+(Windows+NT+10.0)+Chrome/120.0+Edg/120.1"
+report = known.identify(field, plus_is_space: true)  // Edge 120.1, on Windows 10.0
+```
+
+Every `+` then counts as a space, and so does a real space. Nothing else is decoded, so `%20` and `%2B` stay as they are. The answer is the one for the string with spaces, except that a token's `text` is as the log wrote it, as in `Android+13`. Without `plus_is_space`, and in `parse`, `+` is an ordinary character.
+
+A log doesn't show which plus signs were real, and the package doesn't guess. So `App/1.0+build5` is App 1.0, followed by another product. A table's tokens are read as usual, so **a name with a `+` in it, such as `Notepad++`, never matches a string from a log.** That goes for exceptions and harmless tokens too.
+
 ## Parsing and versions
 `clientid.parse(text)` accepts any string, and returns its `tokens` and `comments`. `products()` gives the tokens that are outside comments. A comment has its `text`, its `remarks`, the index of its `parent` comment and of the `product` token that it follows, and `is_closed`.
 
@@ -89,8 +101,10 @@ demo/browsers.stet is a table to start from. It's far from complete, and a clien
     platform: Android 13 [Android 13]
       not Linux [Linux], imitated by Android
 
+With `--plus`, it reads every line as a log's field, as in `tmp/demo --plus < agents.txt`. With any other argument, it prints its usage on standard error and exits with status 2.
+
 ## Time and memory
-An ordinary string takes about 7 µs with the demo's table. The package limits neither length nor nesting, so keep your server's limit on headers.
+An ordinary string takes about 7 µs with the demo's table, and one from a log about 2% more. The package limits neither length nor nesting, so keep your server's limit on headers.
 - A hostile string can take about 250 times its size in memory, and up to 10 times more for each identity that it matches. The names in the answer come on top of that.
 - A rule takes time for each repeat of its words, unless the string lacks a word that it needs.
 
@@ -106,7 +120,7 @@ An exception or a harmless token takes time for each repeat of its words too, un
 Building a table slows with the square of its imitations. It takes 0.2 s if 10,000 clients imitate Chrome.
 
 ## What's proved, and what's tested
-**Proved of the answer,** for any rules, imitations, harmless tokens and string. The laws are in proved.stet, and src/meaning.stet defines their terms.
+**Proved of the answer,** for any rules, imitations, harmless tokens and string, ordinary or from a log. The laws are in proved.stet, and src/meaning.stet defines their terms.
 - No match is lost or made up. An identity is in the answer exactly when one of its rules matches, with its stars, its `also`, its range and its exceptions. If anything of a kind matched, something of that kind is among the best.
 - A rule never matches a string that has one of its exceptions, and then gives no evidence and no version.
 - No product goes unnoticed. It's listed as unexplained exactly when it's neither evidence nor harmless. The list has nothing else, and is in the string's order.
@@ -116,9 +130,11 @@ Building a table slows with the square of its imitations. It takes 0.2 s if 10,0
 - Every list of names is sorted by bytes, with no repeats.
 - Reordering or repeating rules, imitations and harmless tokens changes neither the report nor whether the table is accepted.
 - A table is refused exactly when it has one of the mistakes that are listed under "The table".
-- If an accepted rule has no `also`, and its token ends in a version, it matches that token.
+- If an accepted rule has no `also`, and its token ends in a version, it matches that token, read as an ordinary string.
+- A string from a log gets the same identities, versions, evidence and unexplained products as the string with spaces, apart from those tokens' `text`. Each of them has the text that the caller's string has at its offset.
+- Unless the caller asks, `+` is an ordinary character: the answer comes from the tokens of the string as it stands, and a `+` separates none of them.
 
-These proofs begin at the tokens that `parse` finds in the string and in the rules. They trust it for all that the next list doesn't cover, such as whether a token is in a comment.
+These proofs begin at the tokens that `parse` finds in the string (for a log, the string with spaces) and in the rules. They trust it for all that the next list doesn't cover, such as whether a token is in a comment.
 
 **Proved of parsing,** for any string:
 - Each token's text is in the string, at the offset that it gives. The tokens are in order, and there's nothing but separators around them.
@@ -137,5 +153,6 @@ It's also proved that every call ends, and that none panics. All of the proofs a
 - Comments, with their nesting, remarks and products, and `products()`.
 - What a refusal says, and which rule, imitation or harmless token it names. If a table has several mistakes, that may depend on its order.
 - That a rule which is refused for an exception in its own tokens could never have matched (tests/model.tests).
+- That a table's name with a `+` in it never matches a string from a log (tests/logs.tests).
 - How a hostile string's time and memory grow (tests/hostile.tests).
-- That the demo's table identifies some twenty real strings, robots, and Chrome, Edge and Firefox on a desktop, Android and iOS (demo/browsers.tests), and that with it, hostile strings of a megabyte take under 30 seconds (test/demo.sh).
+- That the demo's table identifies some twenty real strings, robots, and Chrome, Edge and Firefox on a desktop, Android and iOS (demo/browsers.tests), and that with it, hostile strings of a megabyte take under 30 seconds (test/demo.sh). That script also tests the demo's arguments.
