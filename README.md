@@ -131,18 +131,20 @@ Building a table slows with the square of its imitations. It takes 0.2 s if 10,0
 - Reordering or repeating rules, imitations and harmless tokens changes neither the report nor whether the table is accepted.
 - A table is refused exactly when it has one of the mistakes that are listed under "The table".
 - If an accepted rule has no `also`, and its token ends in a version, it matches that token, read as an ordinary string.
-- A string from a log gets the same identities, versions, evidence and unexplained products as the string with spaces, apart from those tokens' `text`. Each of them has the text that the caller's string has at its offset.
+- A string from a log gets the same identities, versions, evidence and unexplained products as the string with spaces, apart from those tokens' `text`. That is as the log wrote it, at the token's offset.
 - Unless the caller asks, `+` is an ordinary character: the answer comes from the tokens of the string as it stands, and a `+` separates none of them.
 
-These proofs begin at the tokens that `parse` finds in the string (for a log, the string with spaces) and in the rules. They trust it for all that the next list doesn't cover, such as whether a token is in a comment.
+All of these are about the tokens that `parse` finds in the string and in the table, and not about the raw text. So a string has an exception only if its tokens match it: `V8` isn't found in `like V8`, where it's a version, and `C++` is never found in a log's string. Of parsing, only the next list is proved. The rest is only tested, such as whether a word is a name or a version, and whether it's in a comment.
 
 **Proved of parsing,** for any string:
 - Each token's text is in the string, at the offset that it gives. The tokens are in order, and there's nothing but separators around them.
-- A token ends at a separator or at the string's end. Its text is its name and its version, if it has one, with nothing else but a `/` or `:` after the name, and spaces. It's only split there. Neither holds a separator, except for a parenthesis after a backslash.
+- A token ends at a separator or at the string's end.
+- A token's text is its name and then its version, if it has one. All else that it can hold is a `/` or `:` after the name, and spaces. One of those always comes between a name and a version.
+- No name or version holds a separator, except for a parenthesis after a backslash.
 
 **Proved of versions,** for any text:
 - They're split and ordered by the rules above and in NOTES.md, which src/proofs/version.stet restates.
-- A suffix makes a version earlier only if its first word is on the list. That leaves out text which lengthens the last word or number, or changes whether a leading `v` is ignored.
+- A suffix makes a version earlier only if its first word is on the list. Text isn't a suffix if it lengthens the last word or number (`1d` to `1dev`), or turns `v` into `v1`.
 - If two are written alike up to a number, the smaller whole number comes first, however many digits it has and whatever follows.
 - They fall into one order, and two are `==` exactly when neither is before the other.
 
