@@ -58,3 +58,78 @@ test "a version takes no memory for a thousand clients that have other versions"
   found = clients_within(memory_allowed("App/7", 1), Table(rules, []), "App/7")
   expect found.only()?.name == "App 7" and found.set_aside.is_empty()
 }
+
+// README.md's whole limit on memory, for the string that got this answer.
+fn memory_allowed_for(text: Str, finding: Finding) -> Int {
+  identities = finding.best + finding.set_aside.map(entry => entry.identity)
+  names = identities.map(identity => identity.name)
+    + finding.set_aside.flat_map(entry => entry.imitated_by)
+  memory_allowed(text, identities.size) + names.sum(name => 400 + name.size)
+}
+
+fn expect_within_limit(known: Table, text: Str) {
+  finding = known.identify(text).client
+  expect clients_within(memory_allowed_for(text, finding), known, text) == finding
+}
+
+// How a rule fares with "App/7 Kit". There's a case for each point at which a rule can drop out.
+type Fate =
+  | absent
+  | other_version
+  | out_of_range
+  | out_of_order
+  | lacks_a_token
+  | excepted
+  | star_of_other_version
+  | matches
+  | star_matches
+
+fn rule_with(fate: Fate, name: Str) -> Rule {
+  match fate {
+    :absent => client(name, "Zed")
+    :other_version => client(name, "App/8")
+    :out_of_range => Rule { ..client(name, "App"), at_least: "8" }
+    :out_of_order => client(name, "Kit App")
+    :lacks_a_token => Rule { ..client(name, "App"), also: ["Kit/2"] }
+    :excepted => Rule { ..client(name, "App"), exceptions: ["Kit"] }
+    :star_of_other_version => client(name, "*p/8")
+    :matches => Rule { ..client(name, "App"), also: ["Kit"], version: :from("App") }
+    :star_matches => client(name, "*p*")
+  }
+}
+
+// Who has a crowd's rules, and how they're ranked against Main, which always matches.
+type Crowd = main_itself | one_other | unranked | losers | winners
+
+test "however a table is crowded, a short string is within the limit on memory" {
+  set_time_limit(120s)
+  (fate, crowd) = (each(Fate.all), each(Crowd.all))
+  names: List<Text> = match crowd {
+    :main_itself => List.filled(5000, "Main")
+    :one_other => List.filled(5000, "Other")
+    :unranked | :losers => numbered("c", 5000)
+    :winners => numbered("c", 1000)
+  }
+
+  imitations: List<Imitation> = match crowd {
+    :main_itself | :one_other | :unranked => []
+    :losers => names.map(name => link("Main", name))
+    :winners => names.map(name => link(name, "Main"))
+  }
+
+  rules = [client("Main", "App")] + names.map(name => rule_with(fate, name))
+  expect_within_limit(Table(rules, imitations), "App/7 Kit")
+}
+
+test "a long name takes no memory unless it's in the answer, and then only its length" {
+  long = "x".repeat(100_000)
+  rules = [client("Main", "App"), rule_with(each(Fate.all), long)]
+  imitations: List<Imitation> = each([], [link("Main", long)], [link(long, "Main")])
+  expect_within_limit(Table(rules, imitations), "App/7 Kit")
+}
+
+test "clients that have a rule for each of a string's names are within the limit on memory" {
+  letters = "abcdefghijklmnopqrstuvwxyz!#$%&'-".chars.map(letter => "{letter}")
+  rules = numbered("c", 300).flat_map(name => letters.map(letter => client(name, letter)))
+  expect_within_limit(Table(rules, []), letters.join(" "))
+}
