@@ -1,7 +1,7 @@
 # Notes
 
 ## Open questions
-None.
+1. How much memory may the names in an answer take? They come on top of README.md's limit, and no figure was given. A one-byte string can match a thousand clients, and each one's entry in the answer needs far more than the 10 bytes that the limit gives it. So README.md counts the entry with its name, at up to 400 bytes.
 
 ## Rules that must always hold
 1. A client that imitates another wins over it when both match. So does an engine or a platform.
@@ -12,7 +12,7 @@ None.
 6. Versions fall into one order, in which their parts compare as whole numbers, however long they are, so 10 comes after 9.
 7. A suffix makes a version earlier only if its first word is on README.md's list of pre-release words.
 8. Every string can be parsed, however broken it is, and none of its words is dropped.
-9. No string can crash or hang the caller, or cost more than README.md says.
+9. No string can crash or hang the caller, or cost more than README.md says, whatever the table.
 10. A table is refused only for a mistake that README.md lists, whatever its order.
 11. No product goes unnoticed. It's listed as unexplained exactly when it's neither evidence nor harmless.
 12. A rule never matches a string that has one of its exceptions.

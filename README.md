@@ -105,7 +105,7 @@ With `--plus`, it reads every line as a log's field, as in `tmp/demo --plus < ag
 
 ## Time and memory
 An ordinary string takes about 7 µs with the demo's table, and one from a log about 2% more. The package limits neither length nor nesting, so keep your server's limit on headers.
-- A hostile string can take about 250 times its size in memory, and up to 10 times more for each identity that it matches. The names in the answer come on top of that.
+- However large the table is, a string takes at most 4 KB of memory, and 250 times its size, and 10 times more for each identity that it matches. The names in the answer come on top of that: each takes its length and up to 400 bytes, every time that it's in `best`, `set_aside` or `imitated_by`.
 - A rule takes time for each repeat of its words, unless the string lacks a word that it needs.
 
 For example, if 300 identities all use Chrome's token, a header of 8 KB that matches them all can take 15 MB or 40 ms, and one of 64 KB can take 130 MB or 0.3 s.
@@ -156,5 +156,5 @@ It's also proved that every call ends, and that none panics. All of the proofs a
 - What a refusal says, and which rule, imitation or harmless token it names. If a table has several mistakes, that may depend on its order.
 - That a rule which is refused for an exception in its own tokens could never have matched (tests/model.tests).
 - That a table's name with a `+` in it never matches a string from a log (tests/logs.tests).
-- How a hostile string's time and memory grow (tests/hostile.tests).
+- How a hostile string's time and memory grow (tests/hostile.tests), and the limit on memory with large tables (tests/large_tables.tests) and short strings (test/short_strings.stet).
 - That the demo's table identifies some twenty real strings, robots, and Chrome, Edge and Firefox on a desktop, Android and iOS (demo/browsers.tests), and that with it, hostile strings of a megabyte take under 30 seconds (test/demo.sh). That script also tests the demo's arguments.

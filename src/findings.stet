@@ -1,6 +1,6 @@
 // Divides the matches of one kind into the best-supported ones and those that are set aside.
 import ./meaning { is_ascending, is_sorted_by_name }
-import ./ranking { Ranking, each_is_ascending, has_pair, is_named }
+import ./ranking { Ranking, is_named }
 import ./rules { Identity }
 
 // What a string says about one kind. Both lists are sorted by name.
@@ -19,32 +19,38 @@ pub fn Finding.only(self) -> read Identity? {
   if @best.size == 1 { @best[0] } else { none }
 }
 
-pub fn decide(matches: [Identity], order: Ranking) -> Finding {
-  claim identical(result.best, matches.filter(identity => not loses(identity, matches, order)))
+// The matches are moved into the finding, so that no evidence is held twice.
+pub fn decide(take matches: List<Identity>, order: Ranking) -> Finding {
+  spec all = old matches
+
+  proved require is_sorted_by_name(matches)
+  claim identical(result.best, all.filter(identity => not loses(identity, all, order)))
   claim identical(
     result.set_aside.map(entry => entry.identity),
-    matches.filter(identity => loses(identity, matches, order)),
+    all.filter(identity => loses(identity, all, order)),
   )
-  claim every entry in result.set_aside { entry.is_explained(matches, order) }
-  claim result.best.is_empty() == matches.is_empty() by { one_is_unbeaten(matches, order) }
-  claim if is_sorted_by_name(matches) {
-    every entry in result.set_aside { is_ascending(entry.imitated_by) }
-  }
+  claim every entry in result.set_aside { entry.is_explained(all, order) }
+  claim result.best.is_empty() == all.is_empty() by { one_is_unbeaten(all, order) }
+  claim every entry in result.set_aside { is_ascending(entry.imitated_by) }
 
-  winners = order.winners_among(matches)
+  var winners = order.winners_among(matches)
+  spec listed = winners
   var best = List<Identity>(), set_aside = List<SetAside>()
-  for at, identity in matches {
-    invariant identical(best, matches[..at].filter(done => not loses(done, matches, order)))
+  for at, identity in take matches {
+    invariant winners.size == listed.size
+      and every later in at..listed.size { winners[later] == listed[later] }
+
+    invariant identical(best, all[..at].filter(done => not loses(done, all, order)))
     invariant identical(
       set_aside.map(entry => entry.identity),
-      matches[..at].filter(done => loses(done, matches, order)),
+      all[..at].filter(done => loses(done, all, order)),
     )
 
-    imitated_by = members_of(winners, identity.name)
+    imitated_by = replace(edit winners[at], [])
 
     // If there are any names, the first is a match that this one loses to.
-    prove if imitated_by.size > 0 { has_pair(winners, identity.name, imitated_by[0]) }
-    prove imitated_by.is_empty() == not loses(identity, matches, order)
+    prove if imitated_by.size > 0 { imitated_by.has(imitated_by[0]) }
+    prove imitated_by.is_empty() == not loses(identity, all, order)
     if imitated_by.is_empty() {
       best.push(identity)
     } else {
@@ -53,14 +59,6 @@ pub fn decide(matches: [Identity], order: Ranking) -> Finding {
   }
 
   Finding { best, set_aside }
-}
-
-fn members_of(sets: Map<Text, Set<Text>>, key: Str) -> List<Text> {
-  claim every member: Text { result.has(member) == has_pair(sets, key, member) }
-  claim if each_is_ascending(sets) { is_ascending(result) }
-
-  set = sets.get(key) else return []
-  set.keys()
 }
 
 pub spec fn loses(identity: Identity, matches: [Identity], order: Ranking) -> Bool {

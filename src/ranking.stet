@@ -79,34 +79,62 @@ pub fn Ranking.new(kind: Kind, imitations: [Imitation]) -> Ranking fails Circula
   ranking
 }
 
-// For each identity that loses to any of these, the ones that it loses to.
-pub fn Ranking.winners_among(self, matches: [Identity]) -> Map<Text, Set<Text>> {
-  claim every loser: Text {
-    every winner: Text {
-      has_pair(result, loser, winner) == (is_named(matches, winner) and @outranks(winner, loser))
-    }
-  }
+// For each match, the names of the others that it loses to. What didn't match takes no memory.
+pub fn Ranking.winners_among(self, matches: [Identity]) -> List<List<Text>> {
+  proved require is_sorted_by_name(matches)
+  claim @lists_winners(result, matches, matches)
 
-  claim if is_sorted_by_name(matches) { each_is_ascending(result) }
+  var winners = List.filled(matches.size, List<Text>())
+  for done, identity in matches {
+    invariant @lists_winners(winners, matches, matches[..done])
 
-  var winners = Map<Text, Set<Text>>()
-  for at, identity in matches {
-    invariant every loser: Text {
-      every winner: Text {
-        has_pair(winners, loser, winner)
-          == (is_named(matches[..at], winner) and @outranks(winner, loser))
-      }
-    }
-
-    invariant if is_sorted_by_name(matches) { each_is_ascending(winners) }
-
-    prove if is_sorted_by_name(matches) { none_is_after(winners, identity.name) }
-    if @imitated.get(identity.name) is some(losers) {
-      add_to_each(edit winners, losers, identity.name)
-    }
+    losers = @imitated.get(identity.name) else continue
+    add_winner(edit winners, matches, identity.name, losers)
   }
 
   winners
+}
+
+// Each match has a list, in order, of just those of `rivals` that outrank it.
+pub spec fn Ranking.lists_winners(
+  self,
+  winners: [List<Text>],
+  matches: [Identity],
+  rivals: [Identity],
+) -> Bool {
+  winners.size == matches.size and every at, names in winners {
+    is_ascending(names) and every name: Text {
+      names.has(name) == (is_named(rivals, name) and @outranks(name, matches[at].name))
+    }
+  }
+}
+
+// Adds a name to the list of each match that's among its losers. There may be thousands of either,
+// so it goes through whichever are fewer.
+fn add_winner(edit winners: List<List<Text>>, matches: [Identity], name: Text, losers: Set<Text>) {
+  spec before = old winners
+
+  proved require is_sorted_by_name(matches) and winners.size == matches.size
+  claim winners.size == matches.size
+  claim every at, names in winners {
+    names == if losers.has(matches[at].name) { before[at] + [name] } else { before[at] }
+  }
+
+  if losers.size < matches.size {
+    for loser in losers {
+      invariant winners.size == matches.size and every i, names in winners {
+        is_done = losers.has(matches[i].name) and not _rest.has(matches[i].name)
+        names == if is_done { before[i] + [name] } else { before[i] }
+      }
+
+      at = matches.partition_point(identity => identity.name < loser)
+      if at < matches.size and matches[at].name == loser { winners[at].push(name) }
+    }
+  } else {
+    for at, identity in matches {
+      if losers.has(identity.name) { winners[at].push(name) }
+    }
+  }
 }
 
 pub spec fn is_named(identities: [Identity], name: Str) -> Bool {
@@ -166,40 +194,6 @@ fn pass_up(edit imitated: Map<Text, Set<Text>>, name: Str, new_losers: Set<Text>
   }
 }
 
-fn add_to_each(edit sets: Map<Text, Set<Text>>, keys: Set<Text>, member: Str) {
-  claim every a: Text {
-    every b: Text {
-      has_pair(sets, a, b) == (has_pair(old sets, a, b) or keys.has(a) and b == member)
-    }
-  }
-
-  spec keeps_order = each_is_ascending(old sets) and none_is_after(old sets, member)
-
-  claim if keeps_order { each_is_ascending(sets) }
-
-  for key in keys {
-    invariant if keeps_order { each_is_ascending(sets) and none_is_after(sets, member) }
-    invariant every a: Text {
-      every b: Text {
-        has_pair(sets, a, b)
-          == (has_pair(old sets, a, b) or keys.has(a) and not _rest.has(a) and b == member)
-      }
-    }
-
-    sets.get_or_insert(key, Set()).add(member)
-  }
-}
-
-pub spec fn has_pair(sets: Map<Text, Set<Text>>, key: Str, member: Str) -> Bool {
+spec fn has_pair(sets: Map<Text, Set<Text>>, key: Str, member: Str) -> Bool {
   sets.get(key) is some(set) and set.has(member)
-}
-
-pub spec fn each_is_ascending(sets: Map<Text, Set<Text>>) -> Bool {
-  every _, set in sets { is_ascending(set.keys()) }
-}
-
-spec fn none_is_after(sets: Map<Text, Set<Text>>, limit: Str) -> Bool {
-  every _, set in sets {
-    every member in set { member <= limit }
-  }
 }

@@ -1,6 +1,7 @@
 // The rules that say which tokens indicate which identity, and the search for those that match.
 part proofs/rules
 
+import bitset { BitSet }
 import ./meaning {
   Question, Role, covers, has_digit_or_letter, is_highest, is_hit, is_in_range, is_sorted_by_name,
   is_valid_pattern, is_valid_rule, last_of, occurs, occurs_at, reads_version, relies_on,
@@ -114,13 +115,12 @@ pub fn RuleSet.matches(self, index: TokenIndex) -> List<Identity> {
     }
   }
 
-  // An identity's support takes far more memory than its evidence, so only one's is kept at a time.
-  candidates = @candidates_in(index)
+  supports = @supports_in(index)
   var identities = List<Identity>()
-  for name, matchers in candidates {
+  identities.reserve(supports.size)
+  for name, support in supports {
     invariant every other: Text {
-      is_named(identities, other)
-        == (question.matches(other) and candidates.has(other) and not _rest.has(other))
+      is_named(identities, other) == (supports.has(other) and not _rest.has(other))
     }
 
     invariant every identity in identities { question.yields(identity) }
@@ -128,9 +128,6 @@ pub fn RuleSet.matches(self, index: TokenIndex) -> List<Identity> {
       every i in 0..j { identities[i].name != identities[j].name }
     }
 
-    found = pooled_support(matchers, index)
-    prove (found is not none) == question.matches(name)
-    support = found else continue
     prove every at: Size {
       support.evidence.has(at) == question.supports(name, :evidence, at)
     }
@@ -148,76 +145,59 @@ pub fn RuleSet.matches(self, index: TokenIndex) -> List<Identity> {
   identities
 }
 
-// For each identity, those of its rules that the string could match.
-fn RuleSet.candidates_in(self, index: TokenIndex) -> Map<Text, List<read Matcher>> {
+// For each identity that matches, by its name, all that its matching rules use.
+type Supports = Map<Str, Support>
+
+// Each rule is tried as it's reached, so a string keeps nothing for the rules that it doesn't
+// match, and just one support for all of an identity's that it does.
+fn RuleSet.supports_in(self, index: TokenIndex) -> Supports {
   from self
-  claim are_grouped(result, @kind, @rules)
+  spec question = @question(index.tokens)
+
+  claim has_nothing_extra(result, question)
   claim every rule in @rules {
     if rule.kind == @kind { includes(result, rule, index.tokens) }
   }
 
-  var candidates = Map<Text, List<read Matcher>>()
+  var supports: Supports = Map()
   for first_name, _ in index.positions {
+    invariant has_nothing_extra(supports, question)
     invariant every done, filed in @matchers {
       if index.positions.has(done) and not _rest.has(done) {
-        every matcher in filed { includes(candidates, matcher.rule, index.tokens) }
+        every matcher in filed { includes(supports, matcher.rule, index.tokens) }
       }
     }
 
-    matchers = @matchers.get(first_name) else continue
-    spec before = candidates
-    for at, matcher in matchers {
-      invariant are_grouped(candidates, @kind, @rules)
-      invariant every done in matchers[..at] { includes(candidates, done.rule, index.tokens) }
-      invariant every rule: Rule {
-        if includes(before, rule, index.tokens) { includes(candidates, rule, index.tokens) }
-      }
-
-      if matcher.could_match(index) { candidates.get_or_insert(matcher.name, []).push(matcher) }
-    }
+    if @matchers.get(first_name) is some(matchers) { try_each(edit supports, matchers, index) }
   }
 
   prove every _, filed in @matchers {
-    every matcher in filed { includes(candidates, matcher.rule, index.tokens) }
+    every matcher in filed { includes(supports, matcher.rule, index.tokens) }
   } by {
     only_indexed_rules_match(matcher, index)
   }
 
-  spec filed_candidates = candidates
-  for at, matcher in @starred {
-    invariant are_grouped(candidates, @kind, @rules)
-    invariant every done in @starred[..at] { includes(candidates, done.rule, index.tokens) }
-    invariant every rule: Rule {
-      if includes(filed_candidates, rule, index.tokens) { includes(candidates, rule, index.tokens) }
-    }
-
-    if matcher.could_match(index) { candidates.get_or_insert(matcher.name, []).push(matcher) }
-  }
-
-  candidates
+  try_each(edit supports, @starred, index)
+  supports
 }
 
-// Returns none if no rule matches.
-fn pooled_support(matchers: [read Matcher], index: TokenIndex) -> Support? {
-  claim (result is not none) == any matcher in matchers { rule_matches(matcher.rule, index.tokens) }
-  claim if result is some(support) { support.is_pooled_from(matchers, index.tokens) }
+fn try_each(edit supports: Supports, matchers: [Matcher], index: TokenIndex) {
+  from matchers
+  claim is_pooled(supports, old supports, matchers, index.tokens)
 
-  var total: Support? = none
+  spec before = supports
   for at, matcher in matchers {
-    invariant (total is not none)
-      == any done in matchers[..at] { rule_matches(done.rule, index.tokens) }
-    invariant if total is some(pool) { pool.is_pooled_from(matchers[..at], index.tokens) }
+    invariant is_pooled(supports, before, matchers[..at], index.tokens)
 
+    if not matcher.could_match(index) { continue }
     support = matcher.support_in(index) else continue
-    if edit total is some(pool) {
+    if edit supports.get(matcher.name) is some(pool) {
       pool.evidence.add_all(support.evidence)
       pool.versions.add_all(support.versions)
     } else {
-      total = support
+      supports[matcher.name] = support
     }
   }
-
-  total
 }
 
 // A rule whose tokens and versions have been parsed.
@@ -353,7 +333,7 @@ fn Matcher.support_in(self, index: TokenIndex) -> Support? {
   var support = Support {}
   support.add_evidence(hits)
   for done, pattern in @also {
-    invariant support.versions.is_empty()
+    invariant every at: Size { not support.versions.has(at) }
     invariant every text in @rule.also[..done] { occurs(text, tokens) }
     invariant every at: Size {
       support.evidence.has(at)
@@ -403,7 +383,8 @@ fn Matcher.allows(self, found: Version?) -> Bool {
 }
 
 // The positions of the tokens that speak for an identity, and of those that give its version.
-type Support { evidence: Set<Size> = Set(), versions: Set<Size> = Set() }
+// Every match has one at once, so they're bits. Sets would take far more memory than the evidence.
+type Support { evidence: BitSet = BitSet(), versions: BitSet = BitSet() }
 
 fn Support.add_evidence(edit self, occurrences: [Occurrence]) {
   claim every at: Size {
@@ -440,11 +421,11 @@ fn Support.identity(self, name: Str, tokens: [SharedToken]) -> Identity {
   }
 }
 
-fn tokens_at(positions: Set<Size>, tokens: [SharedToken]) -> List<SharedToken> {
-  proved require every at in positions { at < tokens.size }
+fn tokens_at(positions: BitSet, tokens: [SharedToken]) -> List<SharedToken> {
+  proved require is_below(positions, tokens.size)
   claim identical(result, picked(positions, tokens, tokens.size))
 
-  in_order = positions.keys().sorted()
+  in_order = positions.list()
   found = in_order.map(at => tokens[at])
   proof picked_in_order(positions, tokens, tokens.size, in_order, found)
   found

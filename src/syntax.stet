@@ -38,7 +38,10 @@ pub fn parse(text: Str) -> UserAgent {
 
   claim nothing_is_dropped(text, result.tokens, text.size)
 
+  // A list that grew as it went could take twice the memory, and these are most of a string's.
   var parser = Parser { text }
+  parser.tokens.reserve(count_words(text))
+  parser.comments.reserve(text.bytes.count(byte => byte == '('))
   while text.get(parser.at) is some(byte) {
     decreases text.size - parser.at
 
@@ -155,6 +158,17 @@ const spaces = ascii_set_where(byte => byte <= ' ')
 const digits = ascii_set("0123456789")
 
 fn is_separator(byte: u8) -> Bool { byte is 0..=' ' | '(' | ')' | '[' | ']' | ';' | ',' | '"' }
+
+// This counts the runs between separators, so a string has no more tokens than that.
+fn count_words(text: Str) -> Int {
+  var count = 0, is_in_gap = true
+  for byte in text.bytes {
+    if is_in_gap and not is_separator(byte) { count += 1 }
+    is_in_gap = is_separator(byte)
+  }
+
+  count
+}
 
 // Returns where the next word starts, if only spaces come before it.
 fn next_word(text: Str, from: Size) -> Size? {

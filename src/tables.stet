@@ -216,8 +216,9 @@ fn Section.find(self, index: TokenIndex) -> Finding {
     }
   }
 
-  matches = @rule_set.matches(index)
-  finding = findings.decide(matches, @order)
+  found = @rule_set.matches(index)
+  spec matches = found
+  finding = findings.decide(found, @order)
   prove every identity in matches {
     findings.loses(identity, matches, @order) == question.is_beaten(@imitations, identity.name)
   }

@@ -50,7 +50,7 @@ fn main() {
     }
   }
 
-  for piece in ["a ", "a(", "a/1(", "(", "b "] {
+  for piece in ["a ", "a(", "a(b ", "a/1(", "(", "b "] {
     for count in 0..3 {
       check(count, :chain, List.filled_by(300, i => piece.repeat(i)))
     }

@@ -37,7 +37,7 @@ spec fn ends_at(occurrences: [Occurrence], at: Int) -> Bool {
   any found in occurrences { found.last == at }
 }
 
-spec fn Support.of(self, role: Role) -> Set<Size> {
+spec fn Support.of(self, role: Role) -> BitSet {
   match role {
     :evidence => @evidence
     :version => @versions
@@ -45,50 +45,77 @@ spec fn Support.of(self, role: Role) -> Set<Size> {
 }
 
 spec fn Support.is_within(self, tokens: [SharedToken]) -> Bool {
-  (every at in @evidence { at < tokens.size }) and every at in @versions { at < tokens.size }
+  is_below(@evidence, tokens.size) and is_below(@versions, tokens.size)
 }
 
-// It holds just what those of the rules that match use.
-spec fn Support.is_pooled_from(self, matchers: [read Matcher], tokens: [SharedToken]) -> Bool {
-  every role: Role {
-    every at: Size {
-      @of(role).has(at) == any matcher in matchers {
-        rule_matches(matcher.rule, tokens) and uses_token(matcher.rule, tokens, role, at)
+spec fn is_below(positions: BitSet, end: Int) -> Bool {
+  every at: Size {
+    if positions.has(at) { at < end }
+  }
+}
+
+spec fn has_use(supports: Supports, name: Str, role: Role, at: Size) -> Bool {
+  supports.get(name) is some(support) and support.of(role).has(at)
+}
+
+// It holds just what it held before, and what those of the rules that match use.
+spec fn is_pooled(
+  supports: Supports,
+  before: Supports,
+  matchers: [Matcher],
+  tokens: [SharedToken],
+) -> Bool {
+  (every name: Text {
+    supports.has(name)
+      == (before.has(name) or any matcher in matchers {
+        matcher.rule.name == name and rule_matches(matcher.rule, tokens)
+      })
+  })
+    and every name: Text {
+      every role: Role {
+        every at: Size {
+          has_use(supports, name, role, at)
+            == (has_use(before, name, role, at) or any matcher in matchers {
+              matcher.rule.name == name
+                and rule_matches(matcher.rule, tokens)
+                and uses_token(matcher.rule, tokens, role, at)
+            })
+        }
+      }
+    }
+}
+
+// Each identity matches, and each of its positions is used by one of its matching rules.
+spec fn has_nothing_extra(supports: Supports, question: Question) -> Bool {
+  every name: Text {
+    (if supports.has(name) { question.matches(name) }) and every role: Role {
+      every at: Size {
+        if has_use(supports, name, role, at) { question.supports(name, role, at) }
       }
     }
   }
 }
 
-// Each matcher comes from a rule of this kind, and is listed under its identity's name.
-spec fn are_grouped(candidates: Map<Text, List<read Matcher>>, kind: Kind, rules: [Rule]) -> Bool {
-  every name, matchers in candidates {
-    every matcher in matchers {
-      matcher.rule.name == name and matcher.comes_from(kind, rules)
+// If the rule matches, its identity's support has all that it uses.
+spec fn includes(supports: Supports, rule: Rule, tokens: [SharedToken]) -> Bool {
+  if rule_matches(rule, tokens) {
+    supports.has(rule.name) and every role: Role {
+      every at: Size {
+        if uses_token(rule, tokens, role, at) { has_use(supports, rule.name, role, at) }
+      }
     }
   }
 }
 
-// If the rule matches, it's among its identity's candidates.
-spec fn includes(
-  candidates: Map<Text, List<read Matcher>>,
-  rule: Rule,
-  tokens: [SharedToken],
-) -> Bool {
-  if rule_matches(rule, tokens) {
-    candidates.get(rule.name) is some(matchers)
-      and any matcher in matchers { identical(matcher.rule, rule) }
-  }
-}
-
 // The tokens at those of the positions that are before `end`.
-spec fn picked(positions: Set<Size>, tokens: [SharedToken], end: Int) -> [SharedToken] {
+spec fn picked(positions: BitSet, tokens: [SharedToken], end: Int) -> [SharedToken] {
   if not 0 < end <= min(tokens.size, Size.max_items()) { return [] }
   earlier = picked(positions, tokens, end - 1)
   if positions.has(end - 1) { earlier + [tokens[end - 1]] } else { earlier }
 }
 
 proof fn picked_in_order(
-  positions: Set<Size>,
+  positions: BitSet,
   tokens: [SharedToken],
   end: Int,
   in_order: [Size],
@@ -115,7 +142,7 @@ proof fn picked_in_order(
   picked_in_order(positions, tokens, end - 1, in_order[..rest], found[..rest])
 }
 
-proof fn picked_is_used(positions: Set<Size>, question: Question, name: Str, role: Role, end: Int) {
+proof fn picked_is_used(positions: BitSet, question: Question, name: Str, role: Role, end: Int) {
   require 0 <= end <= question.tokens.size <= Size.max_items()
   require every at in 0..end { positions.has(at) == question.supports(name, role, at) }
   claim identical(picked(positions, question.tokens, end), question.used_by(name, role, end))
