@@ -187,3 +187,13 @@ test "a browser that the table doesn't list is left over" {
 test "nothing is left over of a browser that the table lists" {
   expect clients(user_agent(each(Browser.all), each(Device.all), "121.0")).2 == ""
 }
+
+test "a robot that says it's like Googlebot isn't Googlebot" {
+  expect clients("Mozilla/5.0 (compatible; Feedbot/1.0; like Googlebot)")
+    == ("Other robot 1.0", "", "")
+  expect clients("Zed/1 (LIKE Googlebot-Image/1.0)") == ("", "", "Zed/1, Googlebot-Image/1.0")
+
+  real = "Mozilla/5.0 AppleWebKit/537.36 (KHTML, like Gecko; compatible; Googlebot/2.1) "
+    + "Chrome/120.0 Safari/537.36"
+  expect clients(real) == ("Googlebot 2.1", "Chrome, Other robot, Safari", "")
+}
