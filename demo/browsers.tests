@@ -197,3 +197,21 @@ test "a robot that says it's like Googlebot isn't Googlebot" {
     + "Chrome/120.0 Safari/537.36"
   expect clients(real) == ("Googlebot 2.1", "Chrome, Other robot, Safari", "")
 }
+
+// The names come from the table, so a rule that's added for Googlebot is held to this too.
+test "each of Googlebot's names is Googlebot, unless the string says that it's only like it" {
+  rule = each(rules.filter(listed => listed.name == "Googlebot"))
+  name = rule.token.replace("*", "News") + each("", "/2.1", " 2.1")
+  (lead, is_likeness) = each(
+    ("", false),
+    ("like Gecko; ", false),
+    ("like; ", false),
+    ("unlike ", false),
+    ("like ", true),
+    ("compatible; LIKE  ", true),
+    ("Googlebot; Googlebot-Image; like ", true),
+  )
+
+  text = each("Feedbot/9 ({lead}{name})", "{lead}{name} Feedbot/9")
+  expect clients(text).0.starts_with(if is_likeness { "Other robot 9" } else { "Googlebot" })
+}
