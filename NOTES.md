@@ -64,3 +64,6 @@ Ranking:
 - A table whose imitations form a circle is refused, since its clients can't each win over the other.
 - More evidence breaks no tie. Only imitation sets a match aside.
 - In the demo's table, curl isn't a browser, so it's reported together with a robot. Googlebot wins over Other robot, and so over every browser.
+
+The demo:
+- `like Googlebot` stops both of Googlebot's rules, even if Googlebot is named elsewhere in the string too. That name still ends in `bot`, so it's evidence for Other robot, and its version counts: `Feedbot/1.0 (like Googlebot/2.1)` is Other robot 2.1.

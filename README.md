@@ -90,7 +90,11 @@ Only these words mark a pre-release, whole and in any ASCII case: `a`, `alpha`, 
 NOTES.md has the rules for odd strings and versions.
 
 ## The demo
-demo/browsers.stet is a table to start from. It's far from complete, and a client that it lacks is taken for the one that it imitates: Samsung Internet for Chrome, say, and Opera on iOS for Safari. Their products are then printed after the platform, as in `unexplained: SamsungBrowser/23.0`. A name that ends in `bot`, `crawler` or `spider` is "Other robot", which wins over every browser, and loses to Googlebot. The rule for `*bot` has the exception `CUBOT`. Build the demo with `stet build demo/main.stet -o tmp/demo`.
+demo/browsers.stet is a table to start from. It's far from complete, and a client that it lacks is taken for the one that it imitates: Samsung Internet for Chrome, say, and Opera on iOS for Safari. Their products are then printed after the platform, as in `unexplained: SamsungBrowser/23.0`. A name that ends in `bot`, `crawler` or `spider` is "Other robot", which wins over every browser, and loses to Googlebot. The rule for `*bot` has the exception `CUBOT`.
+
+A string isn't Googlebot if it has `like Googlebot`, or `like` before another of its names, such as `Googlebot-Image`. But **a robot that just copies Googlebot's string is still taken for it.**
+
+Build the demo with `stet build demo/main.stet -o tmp/demo`.
 
     $ echo 'Mozilla/5.0 (Linux; Android 13) AppleWebKit/537.36 Chrome/120.0 Safari/537.36 OPR/79.2' | tmp/demo
     client: Opera 79.2 [OPR/79.2]

@@ -1,6 +1,9 @@
 // A small table of common clients, to copy and extend.
 import clientid { Imitation, Rule }
 
+// Other robots say this so that sites will treat them as they do Googlebot.
+const like_googlebot: List<Text> = ["like Googlebot", "like Googlebot-*"]
+
 pub const rules: List<Rule> = [
   Rule { kind: :client, name: "Chrome", token: "Chrome" },
   Rule { kind: :client, name: "Chrome", token: "CriOS" },
@@ -10,8 +13,8 @@ pub const rules: List<Rule> = [
   Rule { kind: :client, name: "Edge", token: "EdgiOS" },
   Rule { kind: :client, name: "Firefox", token: "Firefox" },
   Rule { kind: :client, name: "Firefox", token: "FxiOS" },
-  Rule { kind: :client, name: "Googlebot", token: "Googlebot" },
-  Rule { kind: :client, name: "Googlebot", token: "Googlebot-*" },
+  Rule { kind: :client, name: "Googlebot", token: "Googlebot", exceptions: like_googlebot },
+  Rule { kind: :client, name: "Googlebot", token: "Googlebot-*", exceptions: like_googlebot },
   Rule { kind: :client, name: "Internet Explorer", token: "MSIE" },
   Rule { kind: :client, name: "Internet Explorer", token: "Trident", version: :from("rv") },
   Rule { kind: :client, name: "Opera", token: "OPR" },
