@@ -215,3 +215,22 @@ test "each of Googlebot's names is Googlebot, unless the string says that it's o
   text = each("Feedbot/9 ({lead}{name})", "{lead}{name} Feedbot/9")
   expect clients(text).0.starts_with(if is_likeness { "Other robot 9" } else { "Googlebot" })
 }
+
+// The platforms that are named, and those that are set aside.
+fn platforms(text: Str) -> (Text, Text) {
+  finding = Table(rules, imitations).identify(text).platform
+  (
+    summary(text).cut_last(',').1?.trim() else panic("a summary has three parts"),
+    finding.set_aside.map(entry => entry.identity.name).join(", "),
+  )
+}
+
+test "an iPhone or an iPod isn't a Mac" {
+  firefox = "Mozilla/5.0 (iPhone; CPU OS 13_3 like Mac OS X) FxiOS/21.0"
+  expect clients(firefox) == ("Firefox 21.0", "", "")
+  expect platforms(firefox) == ("iOS 13_3", "macOS")
+  expect platforms("Mozilla/5.0 (iPod touch; CPU OS 13_3 like Mac OS X)") == ("iOS 13_3", "macOS")
+  expect platforms("Mozilla/5.0 (iPod; U; CPU like Mac OS X; en)") == ("iOS", "macOS")
+  expect platforms("(iPhone; CPU iPhone OS 17_1 like Mac OS X)") == ("iOS 17_1", "macOS")
+  expect platforms("(Macintosh; Intel Mac OS X 10_15_7)") == ("macOS 10_15_7", "")
+}
