@@ -234,3 +234,23 @@ test "an iPhone or an iPod isn't a Mac" {
   expect platforms("(iPhone; CPU iPhone OS 17_1 like Mac OS X)") == ("iOS 17_1", "macOS")
   expect platforms("(Macintosh; Intel Mac OS X 10_15_7)") == ("macOS 10_15_7", "")
 }
+
+test "every iOS device is on iOS, however it words the system's version" {
+  // A number after the device is its model, and never the system's version.
+  device = each("iPhone", "iPod", "iPod touch", "iPad") + each("", " 12", "/12")
+  (system, expected) = each(
+    ("CPU iPhone OS 9_3", "iOS 9_3"),
+    ("CPU OS 9_3", "iOS 9_3"),
+    ("CPU iPhone OS", "iOS"),
+    ("CPU OS", "iOS"),
+    ("CPU", "iOS"),
+  )
+
+  text = "Mozilla/5.0 ({device}; U; {system} like Mac OS X; en)"
+  expect platforms(each(text, text.lower_ascii())) == (expected, "macOS")
+}
+
+test "a Mac stays a Mac if a device's name is only part of a word" {
+  app = each("iPhoneSync/2", "MyiPod/2", "iPodcast", "iPadKit")
+  expect platforms("{app} (Macintosh; Intel Mac OS X 10_15_7)") == ("macOS 10_15_7", "")
+}
