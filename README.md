@@ -94,6 +94,8 @@ demo/browsers.stet is a table to start from. It's far from complete, and a clien
 
 A string isn't Googlebot if it has `like Googlebot`, or `like` before another of its names, such as `Googlebot-Image`. But **a robot that just copies Googlebot's string is still taken for it.**
 
+A string with the whole name `iPhone`, `iPod` or `iPad` is on iOS. Its version is the one after `iPhone OS` or `CPU OS`, and it has none if neither is there.
+
 Build the demo with `stet build demo/main.stet -o tmp/demo`.
 
     $ echo 'Mozilla/5.0 (Linux; Android 13) AppleWebKit/537.36 Chrome/120.0 Safari/537.36 OPR/79.2' | tmp/demo

@@ -30,6 +30,8 @@ pub const rules: List<Rule> = [
   Rule { kind: :platform, name: "Android", token: "Android" },
   Rule { kind: :platform, name: "iOS", token: "iPhone OS" },
   Rule { kind: :platform, name: "iOS", token: "iPad", version: :from("CPU OS") },
+  Rule { kind: :platform, name: "iOS", token: "iPhone", version: :from("CPU OS") },
+  Rule { kind: :platform, name: "iOS", token: "iPod", version: :from("CPU OS") },
   Rule { kind: :platform, name: "Linux", token: "Linux" },
   Rule { kind: :platform, name: "macOS", token: "Mac OS X" },
   Rule { kind: :platform, name: "Windows NT", token: "Windows NT" },
