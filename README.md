@@ -123,7 +123,7 @@ A name with no star is looked up, but one with a star is compared with each diff
 
 An exception or a harmless token takes time for each repeat of its words too, unless the string lacks one of them. Every harmless token is tried on every string, for about 0.02 µs if it has no star and isn't there.
 
-Building a table slows with the square of its imitations. It takes 0.2 s if 10,000 clients imitate Chrome.
+Building a table slows with the square of its imitations, whatever their shape and order, and even if they repeat or imply each other. It takes 0.2 s if 10,000 clients imitate Chrome. A chain of 2,000, each imitating the one before, takes 0.35 s, or about 1 s if it's listed twice.
 
 ## What's proved, and what's tested
 **Proved of the answer,** for any rules, imitations, harmless tokens and string, ordinary or from a log. The laws are in proved.stet, and src/meaning.stet defines their terms.
@@ -163,4 +163,5 @@ It's also proved that every call ends, and that none panics. All of the proofs a
 - That a rule which is refused for an exception in its own tokens could never have matched (tests/model.tests).
 - That a table's name with a `+` in it never matches a string from a log (tests/logs.tests).
 - How a hostile string's time and memory grow (tests/hostile.tests), and the limit on memory with large tables (tests/large_tables.tests) and short strings (test/short_strings.stet).
+- How the time to build a table grows, for several shapes and orders of imitations (tests/building.tests).
 - That the demo's table identifies some twenty real strings, robots, and Chrome, Edge and Firefox on a desktop, Android and iOS (demo/browsers.tests), and that with it, hostile strings of a megabyte take under 30 seconds (test/demo.sh). That script also tests the demo's arguments.

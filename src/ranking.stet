@@ -66,14 +66,15 @@ pub fn Ranking.new(kind: Kind, imitations: [Imitation]) -> Ranking fails Circula
     if other.honors(kind, imitations) { succeeds and result.is_part_of(other) }
   }
 
-  var ranking = Ranking { imitated: Map() }
+  var ranking = Ranking { imitated: Map() }, links: Links = Map()
   for at, imitation in imitations {
+    invariant ranking.follows(links)
     invariant ranking.honors(kind, imitations[..at])
     invariant every other: Ranking {
       if other.honors(kind, imitations) { ranking.is_part_of(other) }
     }
 
-    if imitation.kind == kind { ranking.add(imitation) }
+    if imitation.kind == kind { ranking.add(imitation, edit links) }
   }
 
   ranking
@@ -143,9 +144,14 @@ pub spec fn is_named(identities: [Identity], name: Str) -> Bool {
 
 spec fn Ranking.is_or_outranks(self, a: Str, b: Str) -> Bool { a == b or @outranks(a, b) }
 
-fn Ranking.add(edit self, imitation: Imitation) fails CircularImitation {
+// For each identity, those that it imitates directly.
+type Links = Map<Text, Set<Text>>
+
+fn Ranking.add(edit self, imitation: Imitation, edit links: Links) fails CircularImitation {
   spec before = old self
 
+  proved require @follows(links)
+  claim if succeeds { @follows(links) }
   claim fails == before.is_or_outranks(imitation.imitates, imitation.name)
   claim if succeeds {
     every a: Text {
@@ -158,40 +164,136 @@ fn Ranking.add(edit self, imitation: Imitation) fails CircularImitation {
     }
   }
 
-  var new_losers = Set.of([imitation.imitates])
-  if @imitated.get(imitation.imitates) is some(losers) { new_losers.add_all(losers) }
-  if new_losers.has(imitation.name) { fail CircularImitation { imitation } }
+  Imitation { name, imitates, .. } = imitation
+  if name == imitates or @imitated.get(imitates) is some(losers) and losers.has(name) {
+    fail CircularImitation { imitation }
+  }
 
-  if not @imitated.has(imitation.name) { @imitated[imitation.name] = Set() }
-  pass_up(edit @imitated, imitation.name, new_losers)
+  pass_up(edit @imitated, name, imitates, links, proof_only(before))
+  links.get_or_insert(name, Set()).add(imitates)
 }
 
-// Gives new losers to an identity, and to each one that outranks it.
-fn pass_up(edit imitated: Map<Text, Set<Text>>, name: Str, new_losers: Set<Text>) {
+// Gives a new loser, and all that it outranks, to an identity and to each one that outranks it.
+fn pass_up(
+  edit imitated: Map<Text, Set<Text>>,
+  name: Str,
+  loser: Str,
+  links: Links,
+  order: ProofOnly<Ranking>,
+) {
   spec before = old imitated
 
+  proved require order.follows(links)
+  proved require every _, losers in imitated { is_closed(losers, links) }
   claim every a: Text {
     every b: Text {
       has_pair(imitated, a, b)
         == (has_pair(before, a, b)
-          or before.has(a) and (a == name or has_pair(before, a, name)) and new_losers.has(b))
+          or (a == name or has_pair(before, a, name)) and order.is_or_outranks(loser, b))
     }
   }
 
-  for winner, edit losers in imitated {
+  for _, edit losers in imitated {
     invariant every a: Text {
       every b: Text {
         has_pair(imitated, a, b)
           == (has_pair(before, a, b)
-            or before.has(a)
-              and not _rest.has(a)
-              and (a == name or has_pair(before, a, name))
-              and new_losers.has(b))
+            or not _rest.has(a) and has_pair(before, a, name) and order.is_or_outranks(loser, b))
       }
     }
 
-    if winner == name or losers.has(name) { losers.add_all(new_losers) }
+    if losers.has(name) { add_reachable(edit losers, loser, links, order) }
   }
+
+  add_reachable(edit imitated.get_or_insert(name, Set()), loser, links, order)
+}
+
+// Adds a name and all that its links lead to. It stops at any that's there already, so a winner
+// follows each link once while the whole table is built, however many routes lead to it.
+fn add_reachable(edit losers: Set<Text>, first: Str, links: Links, order: ProofOnly<Ranking>) {
+  spec before = old losers
+
+  proved require order.follows(links) and is_closed(losers, links)
+  claim every b: Text {
+    losers.has(b) == (before.has(b) or order.is_or_outranks(first, b))
+  }
+
+  spec limit = before.size + 1 + order.losers_of(first).size
+  var pending = List<Str>()
+  if losers.add(first) { pending.push(first) }
+  proof cannot_outgrow(losers, before, first, order)
+  while pending.pop() is some(name) {
+    invariant losers.has(first) and losers.size <= limit
+    invariant every b: Text {
+      if before.has(b) { losers.has(b) }
+    }
+
+    invariant every b: Text {
+      if losers.has(b) { before.has(b) or order.is_or_outranks(first, b) }
+    }
+
+    invariant every waiting in pending { order.is_or_outranks(first, waiting) }
+    invariant every a: Text {
+      every b: Text {
+        if losers.has(a) and has_pair(links, a, b) { losers.has(b) or pending.has(a) }
+      }
+    }
+
+    decreases pending.size + limit - losers.size
+
+    if links.get(name) is some(imitated) { add_new(edit losers, edit pending, imitated) }
+    proof cannot_outgrow(losers, before, first, order)
+  }
+}
+
+// Adds names to `found`, and those that weren't there to `pending` too.
+fn add_new(edit found: Set<Text>, edit pending: List<Str>, names: Set<Text>) {
+  from names
+  claim pending.size - (old pending).size == found.size - (old found).size
+  claim every name: Text {
+    found.has(name) == ((old found).has(name) or names.has(name))
+  }
+
+  claim every name: Text {
+    pending.has(name) == ((old pending).has(name) or names.has(name) and not (old found).has(name))
+  }
+
+  for name in names {
+    if found.add(name) { pending.push(name) }
+  }
+}
+
+// It ranks just the pairs that a chain of links joins.
+spec fn Ranking.follows(self, links: Links) -> Bool {
+  (every a: Text {
+    every b: Text {
+      if has_pair(links, a, b) { @outranks(a, b) }
+    }
+  })
+    and every names: Set<Text> {
+      if is_closed(names, links) { is_closed(names, @imitated) }
+    }
+}
+
+// No pair leads out of the set.
+spec fn is_closed(names: Set<Text>, pairs: Map<Text, Set<Text>>) -> Bool {
+  every a: Text {
+    every b: Text {
+      if names.has(a) and has_pair(pairs, a, b) { names.has(b) }
+    }
+  }
+}
+
+// This is why the search ends.
+proof fn cannot_outgrow(found: Set<Text>, before: Set<Text>, first: Text, order: Ranking) {
+  require every name in found { before.has(name) or order.is_or_outranks(first, name) }
+  claim found.size <= before.size + 1 + order.losers_of(first).size
+
+  pigeonhole(found.keys(), name => name, before.keys() + [first] + order.losers_of(first))
+}
+
+spec fn Ranking.losers_of(self, winner: Str) -> [Text] {
+  if @imitated.get(winner) is some(losers) { losers.keys() } else { [] }
 }
 
 spec fn has_pair(sets: Map<Text, Set<Text>>, key: Str, member: Str) -> Bool {
