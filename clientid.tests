@@ -240,3 +240,11 @@ fn plain_table(rules: [Rule]) -> Table fails BadRule | UnknownName | CircularImi
 test "a table has no harmless tokens unless it's given some" {
   expect unexplained(plain_table([app]), "Mozilla/5.0 App/1") == ["Mozilla/5.0"]
 }
+
+test "a caller gets a token's control characters as they are in the string" {
+  text = "App\r\u{1b}13 Zed/1\u{7f}\u{9b}"
+  report = Table([app], []).identify(text)
+  client = report.client.only() else panic("one client is named")
+  expect client.evidence.map(token => token.text) == ["App\r\u{1b}13"]
+  expect report.unexplained.map(token => token.text) == ["Zed/1\u{7f}\u{9b}"]
+}

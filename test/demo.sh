@@ -1,6 +1,6 @@
 #!/bin/sh
-# Runs the built demo on README.md's example and two phones, a log and wrong arguments, and then on
-# hostile strings of about a megabyte.
+# Runs the built demo on README.md's example and two phones, a log, control characters and wrong
+# arguments, and then on hostile strings of about a megabyte.
 set -eu
 
 work=$(mktemp -d)
@@ -76,6 +76,28 @@ unexplained: +AppleWebKit/537.36+, +Chrome/120.0+Safari/537.36
 client: Other robot 2.1 [+Googlebot/2.1]
 engine: unknown
 platform: unknown
+
+END
+
+printf '(Android\r\03313)\ncurl/8\302\233\nZed/1\177\nZéd/1\n' | "$work/demo" >"$work/output"
+diff - "$work/output" <<'END'
+client: unknown
+engine: unknown
+platform: Android 13 [Android\x0d\x1b13]
+
+client: curl 8\x9b [curl/8\x9b]
+engine: unknown
+platform: unknown
+
+client: unknown
+engine: unknown
+platform: unknown
+unexplained: Zed/1\x7f
+
+client: unknown
+engine: unknown
+platform: unknown
+unexplained: Zéd/1
 
 END
 
