@@ -4,6 +4,17 @@ import clientid { Finding, Identity, Kind, Table }
 import io
 import ./browsers
 
+// A stranger wrote the strings, and a control character could overwrite what's on the terminal.
+claim before Console.print(line) { has_no_controls(line.bytes) }
+claim never uses Stdout except [Console.print]
+
+// In UTF-8, U+0080 to U+009F are 0xc2 followed by those bytes.
+spec fn has_no_controls(text: [u8]) -> Bool {
+  every at, byte in text {
+    byte >= 0x20 and byte != 0x7f and not (byte == 0xc2 and text.get(at + 1) is some(0x80..=0x9f))
+  }
+}
+
 fn main() -> u8 {
   plus_is_space = match Env.args() {
     [] => false
