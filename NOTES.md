@@ -5,7 +5,7 @@
 
 ## Rules that must always hold
 1. A client that imitates another wins over it when both match. So does an engine or a platform.
-2. The order of the table never changes the answer.
+2. Reordering or repeating a table's entries, such as its imitations, never changes the answer.
 3. Matches that the table doesn't rank are reported together.
 4. No match is lost or made up. Each is either named or set aside, and if anything of a kind matched, something of that kind is named.
 5. The evidence is tokens that are really in the string.
@@ -19,6 +19,7 @@
 13. Harmless tokens never change which identities are named or set aside, nor their versions or evidence.
 14. A string from a log that writes spaces as `+` gets the same identities and versions as the string with spaces.
 15. Unless the caller says that a string is from such a log, `+` is an ordinary character.
+16. The demo prints no control character but the ends of its own lines.
 
 ## Other rules
 Parsing:
@@ -67,3 +68,4 @@ Ranking:
 
 The demo:
 - `like Googlebot` stops both of Googlebot's rules, even if Googlebot is named elsewhere in the string too. That name still ends in `bot`, so it's evidence for Other robot, and its version counts: `Feedbot/1.0 (like Googlebot/2.1)` is Other robot 2.1.
+- It escapes only control characters. A backslash is printed as it is, so `\x1b` in its output may also be those four characters.

@@ -19,7 +19,7 @@ fn main() {
   report = known.identify("Mozilla/5.0 (Windows NT 10.0) Chrome/120.0 Edg/120.1")
   if report.client.only() is some(client) and client.version is some(version) {
     is_recent = version.is_at_least(Version("99"))
-    Console.print("{client.name} {version}, recent: {is_recent}")  // Edge 120.1, recent: true
+    Console.print("{client.name}, recent: {is_recent}")  // Edge, recent: true
   }
 }
 ```
@@ -64,6 +64,8 @@ The report's `unexplained` lists the products that are left over, which may be a
 
 An empty list doesn't show that the client is the one that's named. A client that's only a word in a comment, or adds no token, isn't listed as unexplained.
 
+**Escape a token or a version before you print or log it.** A token's `text` is just as a stranger wrote it, so it may hold a carriage return, an escape or any other control character. Its `name` and `version` may hold U+007F to U+009F, and a comment's `text` and `remarks` may hold any. `print_line` in demo/main.stet shows one way.
+
 ## Reading a log
 IIS writes each space of a user-agent string as `+` in its logs. Pass that field as it is, with `plus_is_space: true`. The same table serves both kinds of string.
 
@@ -106,6 +108,8 @@ Build the demo with `stet build demo/main.stet -o tmp/demo`.
       not WebKit 537.36 [AppleWebKit/537.36], imitated by Blink
     platform: Android 13 [Android 13]
       not Linux [Linux], imitated by Android
+
+It prints each control character, U+0000 to U+001F and U+007F to U+009F, as `\x` and two lower-case hex digits, as in `Android\x0d\x1b13`.
 
 With `--plus`, it reads every line as a log's field, as in `tmp/demo --plus < agents.txt`. With any other argument, it prints its usage on standard error and exits with status 2.
 
@@ -154,7 +158,9 @@ All of these are about the tokens that `parse` finds in the string and in the ta
 - If two are written alike up to a number, the smaller whole number comes first, however many digits it has and whatever follows.
 - They fall into one order, and two are `==` exactly when neither is before the other.
 
-It's also proved that every call ends, and that none panics. All of the proofs assume that memory doesn't run out, and none is about time or memory used.
+**Proved of the demo:** it writes no control character to standard output but the ends of its own lines. What it writes in their place is only tested (demo/main.tests).
+
+It's also proved that every call of the package ends, and that none panics. All of the proofs assume that memory doesn't run out, and none is about time or memory used.
 
 **Only tested:**
 - Which `/` or `:` begins a version, when a word is taken as the version of the word before it, which backslashes escape, and which tokens continue a phrase. These are compared with a plain model, on every short string of some chosen characters and on generated ones (tests/parsing.tests).
@@ -164,4 +170,4 @@ It's also proved that every call ends, and that none panics. All of the proofs a
 - That a table's name with a `+` in it never matches a string from a log (tests/logs.tests).
 - How a hostile string's time and memory grow (tests/hostile.tests), and the limit on memory with large tables (tests/large_tables.tests) and short strings (test/short_strings.stet).
 - How the time to build a table grows, for several shapes and orders of imitations (tests/building.tests).
-- That the demo's table identifies some twenty real strings, robots, and Chrome, Edge and Firefox on a desktop, Android and iOS (demo/browsers.tests), and that with it, hostile strings of a megabyte take under 30 seconds (test/demo.sh). That script also tests the demo's arguments.
+- That the demo's table identifies some twenty real strings, robots, iOS devices, and Chrome, Edge and Firefox on a desktop, Android and iOS (demo/browsers.tests), and that with it, hostile strings of a megabyte take under 30 seconds (test/demo.sh). That script also tests the demo's arguments.

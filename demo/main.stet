@@ -27,10 +27,10 @@ fn main() -> u8 {
     report = known.identify(line.utf8_lossy(), plus_is_space)
     for kind in Kind.all { print_finding(kind, report.of(kind)) }
     if not report.unexplained.is_empty() {
-      Console.print("unexplained: {report.unexplained.map(token => token.text).join(", ")}")
+      print_line("unexplained: {report.unexplained.map(token => token.text).join(", ")}")
     }
 
-    Console.print("")
+    print_line("")
   })
 
   0
@@ -38,13 +38,29 @@ fn main() -> u8 {
 
 fn print_finding(kind: Kind, finding: Finding) {
   best = finding.best.map(describe)
-  Console.print("{kind}: {if best.is_empty() { "unknown" } else { best.join(" or ") }}")
+  print_line("{kind}: {if best.is_empty() { "unknown" } else { best.join(" or ") }}")
   for entry in finding.set_aside {
-    Console.print("  not {describe(entry.identity)}, imitated by {entry.imitated_by.join(", ")}")
+    print_line("  not {describe(entry.identity)}, imitated by {entry.imitated_by.join(", ")}")
   }
 }
 
 fn describe(identity: Identity) -> Text {
   version = if identity.version is some(found) { " {found}" } else { "" }
   "{identity.name}{version} [{identity.evidence.map(token => token.text).join(" ")}]"
+}
+
+// Prints a line, with each of its control characters written as in `\x1b`.
+fn print_line(line: Str) {
+  var escaped = ""
+  for c in line.chars {
+    invariant has_no_controls(escaped.bytes)
+
+    if Int(c) is 0..=0x1f | 0x7f..=0x9f {
+      escaped.add("\\x{Int(c).hex(2)}")
+    } else {
+      escaped.push_char(c)
+    }
+  }
+
+  Console.print(escaped)
 }
