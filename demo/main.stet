@@ -51,6 +51,9 @@ fn describe(identity: Identity) -> Text {
 
 // Prints a line, with each of its control characters written as in `\x1b`.
 fn print_line(line: Str) {
+  // Nearly every line is plain ASCII, and needn't be copied.
+  if line.bytes.all(byte => byte is ' '..='~') { return Console.print(line) }
+
   var escaped = ""
   for c in line.chars {
     invariant has_no_controls(escaped.bytes)
