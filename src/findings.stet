@@ -34,12 +34,8 @@ pub fn decide(take matches: List<Identity>, order: Ranking) -> Finding {
   claim every entry in result.set_aside { is_ascending(entry.imitated_by) }
 
   var winners = order.winners_among(matches)
-  spec listed = winners
   var best = List<Identity>(), set_aside = List<SetAside>()
   for at, identity in take matches {
-    invariant winners.size == listed.size
-      and every later in at..listed.size { winners[later] == listed[later] }
-
     invariant identical(best, all[..at].filter(done => not loses(done, all, order)))
     invariant identical(
       set_aside.map(entry => entry.identity),

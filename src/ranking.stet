@@ -68,7 +68,6 @@ pub fn Ranking.new(kind: Kind, imitations: [Imitation]) -> Ranking fails Circula
 
   var ranking = Ranking { imitated: Map() }, links: Links = Map()
   for at, imitation in imitations {
-    invariant ranking.follows(links)
     invariant ranking.honors(kind, imitations[..at])
     invariant every other: Ranking {
       if other.honors(kind, imitations) { ranking.is_part_of(other) }
