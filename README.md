@@ -118,7 +118,7 @@ An ordinary string takes about 7 µs with the demo's table, and one from a log a
 - However large the table is, a string takes at most 4 KB of memory, and 250 times its size, and 10 times more for each identity that it matches. The names in the answer come on top of that: each takes its length and up to 400 bytes, every time that it's in `best`, `set_aside` or `imitated_by`.
 - A rule takes time for each repeat of its words, unless the string lacks a word that it needs.
 
-For example, if 300 identities all use Chrome's token, a header of 8 KB that matches them all can take 15 MB or 40 ms, and one of 64 KB can take 130 MB or 0.3 s.
+For example, if 300 identities all use Chrome's token, a header of 8 KB that matches them all can take 9 MB or 40 ms, and one of 64 KB can take 70 MB or 0.3 s.
 
 A name with no star is looked up, but one with a star is compared with each different name in the string. So a star costs time even where it matches nothing, and a rule that begins with one is tried on every string.
 - On an ordinary string, a name with one star takes about 0.06 µs, and one with two 0.16 µs. A thousand rules like `*bot` take 60 µs, and a thousand like `*bot*` 160 µs.
