@@ -115,7 +115,7 @@ With `--plus`, it reads every line as a log's field, as in `tmp/demo --plus < ag
 
 ## Time and memory
 An ordinary string takes about 7 µs with the demo's table, and one from a log about 2% more. The package limits neither length nor nesting, so keep your server's limit on headers.
-- However large the table is, a string takes at most 4 KB of memory, and 250 times its size, and 10 times more for each identity that it matches. The names in the answer come on top of that: each takes its length and up to 400 bytes, every time that it's in `best`, `set_aside` or `imitated_by`.
+- However large the table is, a string's memory is at most 4 KB plus 250 times its size, and 10 times its size more for each identity that it matches. The names in the answer come on top of that: each takes its length and up to 400 bytes, every time that it's in `best`, `set_aside` or `imitated_by`.
 - A rule takes time for each repeat of its words, unless the string lacks a word that it needs.
 
 For example, if 300 identities all use Chrome's token, a header of 8 KB that matches them all can take 9 MB or 40 ms, and one of 64 KB can take 70 MB or 0.3 s.
