@@ -1,8 +1,5 @@
 # Notes
 
-## Open questions
-1. How much memory may the names in an answer take? They come on top of README.md's limit, and no figure was given. A one-byte string can match a thousand clients, and each one's entry in the answer needs far more than the 10 bytes that the limit gives it. So README.md counts the entry with its name, at up to 400 bytes.
-
 ## Rules that must always hold
 1. A client that imitates another wins over it when both match. So does an engine or a platform.
 2. Reordering or repeating a table's entries, such as its imitations, never changes the answer.
