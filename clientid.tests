@@ -248,3 +248,46 @@ test "a caller gets a token's control characters as they are in the string" {
   expect client.evidence.map(token => token.text) == ["App\r\u{1b}13"]
   expect report.unexplained.map(token => token.text) == ["Zed/1\u{7f}\u{9b}"]
 }
+
+test "a star where a version might be ends a name, so it's accepted and matches no version" {
+  android = Table([Rule { ..app, token: "Android 4*" }], [])
+  expect android.identify("Android 4").client.best.is_empty()
+
+  client = android.identify("Android 4x").client.only() else panic("one client is named")
+  expect client.version is none and client.evidence.map(token => token.text) == ["Android", "4x"]
+
+  expect Table([Rule { ..app, token: "rv:*" }], []).identify("rv:9").client.best.is_empty()
+}
+
+test "a word that's read as a version matches neither a rule's token nor an exception" {
+  v8 = Table([Rule { ..app, token: "V8" }], [])
+  expect v8.identify("like; V8").client.only()?.name == "App"
+  expect v8.identify("like V8").client.best.is_empty()
+
+  kit = Table([Rule { ..app, token: "Kit", exceptions: ["V8"] }], [])
+  expect kit.identify("Kit/2 V8").client.best.is_empty()
+
+  client = kit.identify("Kit/2 like V8").client.only() else panic("one client is named")
+  expect client.version == Version("2")
+  expect unexplained(kit, "Kit/2 like V8") == ["like V8"]
+}
+
+test "a URL is all name, so a star matches the whole of it" {
+  known = Table([Rule { ..app, token: "*bot" }], [])
+  text = "Zed/1 (+http://a.b/bot)"
+  client = known.identify(text).client.only() else panic("one client is named")
+  expect client.version is none
+  expect client.evidence.map(token => (token.text, token.start)) == [("+http://a.b/bot", 7)]
+  expect unexplained(known, text) == ["Zed/1"]
+
+  expect known.identify("Zed/1 (+http://a.b/bot.html)").client.best.is_empty()
+}
+
+test "more evidence breaks no tie" {
+  a = Rule { kind: :client, name: "A", token: "a", also: ["b", "c"] }
+  z = Rule { kind: :client, name: "Z", token: "z" }
+  finding = Table([a, z], []).identify("a b c a z").client
+  expect finding.best.map(identity => identity.name) == ["A", "Z"]
+  expect finding.best.map(identity => identity.evidence.size) == [4, 1]
+  expect finding.set_aside.is_empty() and finding.only() is none
+}

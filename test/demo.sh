@@ -1,6 +1,6 @@
 #!/bin/sh
-# Runs the built demo on README.md's example and two phones, a log, control characters and wrong
-# arguments, and then on hostile strings of about a megabyte.
+# Runs the built demo on README.md's example, two phones and two robots, a log, control characters,
+# odd line ends and wrong arguments, and then on hostile strings of about a megabyte.
 set -eu
 
 work=$(mktemp -d)
@@ -43,6 +43,21 @@ engine: Blink 115.0 [Chrome/115.0]
 platform: Android 13 [Android 13]
   not Linux [Linux], imitated by Android
 unexplained: SamsungBrowser/23.0, FBAV/445.0
+
+END
+
+"$work/demo" >"$work/output" <<'END'
+curl/8.5 (compatible; Feedbot/1.0)
+Feedbot/1.0 (like Googlebot/2.1)
+END
+diff - "$work/output" <<'END'
+client: Other robot 1.0 [Feedbot/1.0] or curl 8.5 [curl/8.5]
+engine: unknown
+platform: unknown
+
+client: Other robot 2.1 [Feedbot/1.0 Googlebot/2.1]
+engine: unknown
+platform: unknown
 
 END
 
@@ -100,6 +115,26 @@ platform: unknown
 unexplained: Zéd/1
 
 END
+
+printf 'curl/8\r\n\ncurl/9' | "$work/demo" >"$work/output"
+diff - "$work/output" <<'END'
+client: curl 8 [curl/8]
+engine: unknown
+platform: unknown
+
+client: unknown
+engine: unknown
+platform: unknown
+
+client: curl 9 [curl/9]
+engine: unknown
+platform: unknown
+
+END
+
+# With no input it prints nothing, and `set -e` checks that its status is 0.
+"$work/demo" </dev/null >"$work/output"
+test ! -s "$work/output"
 
 # The demo shares its input with `cat`, which gets all that it didn't read.
 is_refused() {

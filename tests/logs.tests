@@ -44,6 +44,14 @@ test "no plus sign in a log is taken for a real one, and one table serves both k
   expect clients(known.identify("Notepad++/8.6")) == ["Notepad++ 8.6"]
 }
 
+test "a plus sign in a log ends a version, so a pre-release is taken for its release" {
+  known = Table([Rule { ..client("Kit"), at_least: "2" }], [])
+  expect clients(known.identify("Kit/2+beta")).is_empty()
+
+  logged = known.identify("Kit/2+beta", plus_is_space: true)
+  expect clients(logged) == ["Kit 2"] and unexplained(logged) == [("beta", 6)]
+}
+
 test "an exception or a harmless token with a plus sign in its name is never found in a log" {
   known = Table([Rule { ..client("App"), exceptions: ["C++"] }], []).with_harmless(["C++"])
   report = known.identify("App/1+C++", plus_is_space: true)
