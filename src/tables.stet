@@ -1,13 +1,14 @@
 // The caller's table, and the answer that it gives for a string.
 import ./findings { Finding }
 import ./logs
+import ./matching { RuleSet }
 import ./meaning {
   are_valid_patterns, ask, has_rules_for, imitates, is_sorted_by_name, is_evidence, is_harmless,
   is_valid_pattern, is_valid_table, shared, tokens_read, unexplained_in,
 }
 import ./patterns { Pattern, SharedToken, TokenFlaw, TokenIndex }
 import ./ranking { CircularImitation, Imitation, Ranking, is_named }
-import ./rules { BadRule, Identity, Kind, Rule, RuleSet }
+import ./rules { BadRule, Identity, Kind, Rule }
 import ./syntax
 import ./unexplained {
   Explained, evidence_is_relied_on, leftovers_are_unexplained, parsed_offsets_rise,

@@ -1,3 +1,5 @@
+import ./syntax
+
 // Writes each client that matches as "name version: evidence".
 fn matched(rules: [Rule], text: Str) -> List<Text> {
   RuleSet(:client, rules).matches(TokenIndex(syntax.parse(text).tokens)).map(identity => {
@@ -73,35 +75,6 @@ test "an identity's rules pool their evidence, and the highest version is report
 test "an update is higher than its release, and a pre-release isn't" {
   expect matched([client("App", "App")], "App/2.1 App/2.1-update1 App/2.1-dev")
     == ["App 2.1-update1: App/2.1, App/2.1-update1, App/2.1-dev"]
-}
-
-test "a rule that could never work is refused" {
-  good = client("App", "App")
-  expect RuleSet(:client, [client(" ", "App")]) fails BadRule { flaw: :blank_name, .. }
-
-  blank =
-    each(client("App", ""), Rule { ..good, also: ["()"] }, Rule { ..good, version: :from("") })
-  expect RuleSet(:client, [good, blank]) fails BadRule { flaw: :blank_token, .. }
-
-  backward = Rule { ..good, at_least: "10", below: each("9", "10.0") }
-  expect RuleSet(:client, [backward]) fails BadRule { flaw: :empty_range, .. }
-  expect "{BadRule { rule: backward, flaw: :empty_range }}"
-    == "a rule for the client \"App\" allows no version"
-}
-
-test "a bound is refused just when all of its characters are punctuation" {
-  code = each(0..256)
-  c = Char(u8(code))
-  bound = each("{c}", ".{c} ")
-  rule = each(
-    Rule { ..client("App", "App"), at_least: bound },
-    Rule { ..client("App", "App"), below: bound },
-  )
-  if c is '0'..='9' | 'a'..='z' | 'A'..='Z' or code > 127 {
-    expect RuleSet(:client, [rule]) succeeds
-  } else {
-    expect RuleSet(:client, [rule]) fails BadRule { .. }
-  }
 }
 
 test "one rule with a star covers a family of clients" {

@@ -1,5 +1,5 @@
-// The terms and lemmas that show that rules.stet does what meaning.stet says.
-part of rules
+// The terms and lemmas that show that matching.stet does what meaning.stet says.
+part of matching
 
 // Each matcher comes from a rule of this kind, and is filed under its token's first name.
 spec fn holds_only(matchers: Map<Text, List<Matcher>>, kind: Kind, rules: [Rule]) -> Bool {
@@ -7,13 +7,13 @@ spec fn holds_only(matchers: Map<Text, List<Matcher>>, kind: Kind, rules: [Rule]
     every matcher in candidates {
       matcher.token.first_name() is some(name)
         and name == first_name
-        and matcher.comes_from(kind, rules)
+        and comes_from(matcher, kind, rules)
     }
   }
 }
 
-spec fn Matcher.comes_from(self, kind: Kind, rules: [Rule]) -> Bool {
-  @rule.kind == kind and any rule in rules { identical(rule, @rule) }
+spec fn comes_from(matcher: Matcher, kind: Kind, rules: [Rule]) -> Bool {
+  matcher.rule.kind == kind and any rule in rules { identical(rule, matcher.rule) }
 }
 
 spec fn holds(matchers: Map<Text, List<Matcher>>, starred: [Matcher], rule: Rule) -> Bool {
