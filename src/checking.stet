@@ -7,14 +7,14 @@ import ./rules { Flaw, Rule }
 import ./syntax
 import ./version { Version, is_all_punctuation }
 
-// A rule whose tokens and versions have been parsed.
-pub type Matcher {
+// A rule that has no mistake, with its tokens and versions parsed.
+pub type CheckedRule {
   pub readonly name: Text,
   pub readonly token: Pattern,
   pub readonly also: List<Pattern>,
   exceptions: List<Pattern>,
-  pub readonly at_least: Version?,
-  pub readonly below: Version?,
+  at_least: Version?,
+  below: Version?,
   pub readonly version: ParsedSource,
   pub readonly rule: ProofOnly<Rule>,
 }
@@ -35,7 +35,7 @@ pub type Matcher {
 
 pub type ParsedSource = own | from(Pattern) | unknown
 
-pub fn Matcher.new(rule: Rule) -> Matcher fails Flaw {
+pub fn CheckedRule.new(rule: Rule) -> CheckedRule fails Flaw {
   claim succeeds == is_valid_rule(rule)
   claim if succeeds { identical(result.rule, rule) }
 
@@ -45,7 +45,7 @@ pub fn Matcher.new(rule: Rule) -> Matcher fails Flaw {
   below = rule.below.map(text => parse_bound(text))
   if at_least is some(low) and below is some(high) and low.is_at_least(high) { fail :empty_range }
 
-  matcher = Matcher {
+  checked = CheckedRule {
     name: rule.name,
     token: parse_pattern(rule.token),
     also: rule.also.map(text => parse_pattern(text)),
@@ -60,13 +60,13 @@ pub fn Matcher.new(rule: Rule) -> Matcher fails Flaw {
     rule: proof_only(rule),
   }
 
-  written = matcher.token.last_version()
-  if written is not none and not matcher.allows(written) { fail :token_out_of_range }
-  if matcher.excepts(rule.token) or rule.also.any(text => matcher.excepts(text)) {
+  written = checked.token.last_version()
+  if written is not none and not checked.allows(written) { fail :token_out_of_range }
+  if checked.excepts(rule.token) or rule.also.any(text => checked.excepts(text)) {
     fail :excepts_itself
   }
 
-  matcher
+  checked
 }
 
 // Any text is a version, so a setting that was left blank would otherwise be read as 0.
@@ -91,20 +91,20 @@ fn parse_pattern(text: Str, if_blank: Flaw = :blank_token) -> Pattern {
 }
 
 // Whether one of the rule's exceptions occurs in a token, if that's read as a string.
-fn Matcher.excepts(self, text: Str) -> Bool {
+fn CheckedRule.excepts(self, text: Str) -> Bool {
   claim result == any exception in @rule.exceptions { occurs(exception, tokens_of(text)) }
 
   not @exceptions.is_empty() and @has_exception_in(TokenIndex(syntax.parse(text).tokens))
 }
 
-pub fn Matcher.has_exception_in(self, index: TokenIndex) -> Bool {
+pub fn CheckedRule.has_exception_in(self, index: TokenIndex) -> Bool {
   claim result == any exception in @rule.exceptions { occurs(exception, index.tokens) }
 
   @exceptions.any(pattern => pattern.occurs_in(index))
 }
 
 // A token with no version is outside every range.
-pub fn Matcher.allows(self, found: Version?) -> Bool {
+pub fn CheckedRule.allows(self, found: Version?) -> Bool {
   claim result == is_in_range(@rule, found)
 
   version = found else return @at_least is none and @below is none

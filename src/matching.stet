@@ -2,7 +2,7 @@
 part proofs/matching
 
 import bitset { BitSet }
-import ./checking { Matcher }
+import ./checking { CheckedRule }
 import ./meaning {
   Question, Role, covers, is_highest, is_hit, is_sorted_by_name, is_valid_rule, last_of, occurs,
   occurs_at, reads_version, relies_on, rule_matches, uses_token,
@@ -12,18 +12,18 @@ import ./ranking { is_named }
 import ./rules { BadRule, Identity, Kind, Rule }
 import ./version { Version }
 
-// The rules of one kind. They're filed under their token's first name, so that a string only tries
+// The rules of one kind. Most are filed under their token's first name, so that a string only tries
 // those that it could match.
 pub type RuleSet {
-  matchers: Map<Text, List<Matcher>>,
-  starred: List<Matcher>,  // Those whose first name has a star, which every string has to try.
+  by_first_name: Map<Text, List<CheckedRule>>,  // Those whose first name has no star.
+  starred: List<CheckedRule>,                   // The rest, which every string has to try.
   pub readonly kind: ProofOnly<Kind>,
   pub readonly rules: ProofOnly<List<Rule>>,
 }
-  claim holds_only(@matchers, @kind, @rules)
-  claim every matcher in @starred { comes_from(matcher, @kind, @rules) }
+  claim holds_only(@by_first_name, @kind, @rules)
+  claim every checked in @starred { comes_from(checked, @kind, @rules) }
   claim every rule in @rules {
-    if rule.kind == @kind { holds(@matchers, @starred, rule) }
+    if rule.kind == @kind { holds(@by_first_name, @starred, rule) }
   }
 
 pub spec fn RuleSet.question(self, tokens: [SharedToken]) -> Question {
@@ -37,21 +37,21 @@ pub fn RuleSet.new(kind: Kind, rules: [Rule]) -> RuleSet fails BadRule {
 
   claim if succeeds { result.kind == kind and identical(result.rules, rules) }
 
-  var matchers = Map<Text, List<Matcher>>(), starred = List<Matcher>()
+  var by_first_name = Map<Text, List<CheckedRule>>(), starred = List<CheckedRule>()
   for at, rule in rules {
     invariant every done in rules[..at] {
-      if done.kind == kind { holds(matchers, starred, done) }
+      if done.kind == kind { holds(by_first_name, starred, done) }
     }
 
     if rule.kind != kind { continue }
-    matcher = Matcher(rule) catch flaw { fail BadRule { rule, flaw } }
-    match matcher.token.first_name() {
-      some(name) => matchers.get_or_insert(name, []).push(matcher)
-      none => starred.push(matcher)
+    checked = CheckedRule(rule) catch flaw { fail BadRule { rule, flaw } }
+    match checked.token.first_name() {
+      some(name) => by_first_name.get_or_insert(name, []).push(checked)
+      none => starred.push(checked)
     }
   }
 
-  RuleSet { matchers, starred, kind: proof_only(kind), rules: proof_only(rules) }
+  RuleSet { by_first_name, starred, kind: proof_only(kind), rules: proof_only(rules) }
 }
 
 // Returns each identity that matches, sorted by name so that the rules' order can't show.
@@ -67,7 +67,7 @@ pub fn RuleSet.matches(self, index: TokenIndex) -> List<Identity> {
     }
   }
 
-  supports = @supports_in(index)
+  supports = @try_all(index)
   var identities = List<Identity>()
   identities.reserve(supports.size)
   for name, support in supports {
@@ -102,7 +102,7 @@ type Supports = Map<Str, Support>
 
 // Each rule is tried as it's reached, so a string keeps nothing for the rules that it doesn't
 // match, and just one support for all of an identity's that it does.
-fn RuleSet.supports_in(self, index: TokenIndex) -> Supports {
+fn RuleSet.try_all(self, index: TokenIndex) -> Supports {
   from self
   spec question = @question(index.tokens)
 
@@ -114,76 +114,77 @@ fn RuleSet.supports_in(self, index: TokenIndex) -> Supports {
   var supports: Supports = Map()
   for first_name, _ in index.positions {
     invariant has_nothing_extra(supports, question)
-    invariant every done, filed in @matchers {
+    invariant every done, filed in @by_first_name {
       if index.positions.has(done) and not _rest.has(done) {
-        every matcher in filed { includes(supports, matcher.rule, index.tokens) }
+        every checked in filed { includes(supports, checked.rule, index.tokens) }
       }
     }
 
-    if @matchers.get(first_name) is some(matchers) { try_each(edit supports, matchers, index) }
+    if @by_first_name.get(first_name) is some(filed) { try_each(edit supports, filed, index) }
   }
 
-  prove every _, filed in @matchers {
-    every matcher in filed { includes(supports, matcher.rule, index.tokens) }
+  prove every _, filed in @by_first_name {
+    every checked in filed { includes(supports, checked.rule, index.tokens) }
   } by {
-    only_indexed_rules_match(matcher, index)
+    only_indexed_rules_match(checked, index)
   }
 
   try_each(edit supports, @starred, index)
   supports
 }
 
-fn try_each(edit supports: Supports, matchers: [Matcher], index: TokenIndex) {
-  from matchers
-  claim is_pooled(supports, old supports, matchers, index.tokens)
+// Adds the support of each candidate that matches to that of its identity.
+fn try_each(edit supports: Supports, candidates: [CheckedRule], index: TokenIndex) {
+  from candidates
+  claim is_pooled(supports, old supports, candidates, index.tokens)
 
   spec before = supports
-  for at, matcher in matchers {
-    invariant is_pooled(supports, before, matchers[..at], index.tokens)
+  for at, checked in candidates {
+    invariant is_pooled(supports, before, candidates[..at], index.tokens)
 
-    if not could_match(matcher, index) { continue }
-    support = support_in(matcher, index) else continue
-    if edit supports.get(matcher.name) is some(pool) {
+    if not could_match(checked, index) { continue }
+    support = try_rule(checked, index) else continue
+    if edit supports.get(checked.name) is some(pool) {
       pool.evidence.add_all(support.evidence)
       pool.versions.add_all(support.versions)
     } else {
-      supports[matcher.name] = support
+      supports[checked.name] = support
     }
   }
 }
 
-fn could_match(matcher: Matcher, index: TokenIndex) -> Bool {
-  claim if rule_matches(matcher.rule, index.tokens) { result }
+fn could_match(checked: CheckedRule, index: TokenIndex) -> Bool {
+  claim if rule_matches(checked.rule, index.tokens) { result }
 
-  matcher.token.could_occur(index) and matcher.also.all(pattern => pattern.could_occur(index))
+  checked.token.could_occur(index) and checked.also.all(pattern => pattern.could_occur(index))
 }
 
-// Returns none if the rule doesn't match.
-fn support_in(matcher: Matcher, index: TokenIndex) -> Support? {
+// Returns the tokens that a rule uses, or none if it doesn't match.
+fn try_rule(checked: CheckedRule, index: TokenIndex) -> Support? {
   spec tokens = index.tokens
 
-  claim (result is not none) == rule_matches(matcher.rule, tokens)
+  claim (result is not none) == rule_matches(checked.rule, tokens)
   claim if result is some(support) {
     every at: Size {
-      support.evidence.has(at) == relies_on(matcher.rule, tokens, at)
+      support.evidence.has(at) == relies_on(checked.rule, tokens, at)
     }
   }
 
   claim if result is some(support) {
     every at: Size {
-      support.versions.has(at) == reads_version(matcher.rule, tokens, at)
+      support.versions.has(at) == reads_version(checked.rule, tokens, at)
     }
   }
 
-  if matcher.has_exception_in(index) { return none }
+  if checked.has_exception_in(index) { return none }
 
-  hits = matcher.token.find_all(index).filter(hit => matcher.allows(index.tokens[hit.last].version))
+  hits = checked.token.find_all(index).filter(hit => checked.allows(index.tokens[hit.last].version))
   prove every hit in hits {
-    is_hit(matcher.rule, tokens, hit.first) and hit.last == last_of(matcher.rule.token, hit.first)
+    is_hit(checked.rule, tokens, hit.first) and hit.last == last_of(checked.rule.token, hit.first)
   }
 
   prove every first in 0..tokens.size {
-    if is_hit(matcher.rule, tokens, first) {
+    if is_hit(checked.rule, tokens, first) {
       any hit in hits { hit.first == first }
     }
   }
@@ -192,30 +193,30 @@ fn support_in(matcher: Matcher, index: TokenIndex) -> Support? {
 
   var support = Support {}
   support.add_evidence(hits)
-  for done, pattern in matcher.also {
+  for done, pattern in checked.also {
     invariant every at: Size { not support.versions.has(at) }
-    invariant every text in matcher.rule.also[..done] { occurs(text, tokens) }
+    invariant every text in checked.rule.also[..done] { occurs(text, tokens) }
     invariant every at: Size {
       support.evidence.has(at)
         == (is_inside(hits, at)
-          or any text in matcher.rule.also[..done] { covers(text, tokens, at) })
+          or any text in checked.rule.also[..done] { covers(text, tokens, at) })
     }
 
     others = pattern.find_all(index)
     prove every at: Size {
-      is_inside(others, at) == covers(matcher.rule.also[done], tokens, at)
+      is_inside(others, at) == covers(checked.rule.also[done], tokens, at)
     }
 
     if others.is_empty() { return none }
-    prove occurs_at(matcher.rule.also[done], tokens, others[0].first)
-    prove occurs(matcher.rule.also[done], tokens)
+    prove occurs_at(checked.rule.also[done], tokens, others[0].first)
+    prove occurs(checked.rule.also[done], tokens)
     support.add_evidence(others)
   }
 
-  match matcher.version {
+  match checked.version {
     :own => {
       // Without this step, the prover needs a long search.
-      prove every at: Size { ends_at(hits, at) == reads_version(matcher.rule, tokens, at) }
+      prove every at: Size { ends_at(hits, at) == reads_version(checked.rule, tokens, at) }
       support.add_versions(hits)
     }
     :from(pattern) => {
@@ -224,7 +225,7 @@ fn support_in(matcher: Matcher, index: TokenIndex) -> Support? {
 
       // A version is read from the last token of each occurrence.
       prove every at: Size {
-        ends_at(sources, at) == reads_version(matcher.rule, tokens, at)
+        ends_at(sources, at) == reads_version(checked.rule, tokens, at)
       }
 
       support.add_evidence(sources)

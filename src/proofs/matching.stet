@@ -1,30 +1,34 @@
 // The terms and lemmas that show that matching.stet does what meaning.stet says.
 part of matching
 
-// Each matcher comes from a rule of this kind, and is filed under its token's first name.
-spec fn holds_only(matchers: Map<Text, List<Matcher>>, kind: Kind, rules: [Rule]) -> Bool {
-  every first_name, candidates in matchers {
-    every matcher in candidates {
-      matcher.token.first_name() is some(name)
+// Each one comes from a rule of this kind, and is filed under its token's first name.
+spec fn holds_only(by_first_name: Map<Text, List<CheckedRule>>, kind: Kind, rules: [Rule]) -> Bool {
+  every first_name, filed in by_first_name {
+    every checked in filed {
+      checked.token.first_name() is some(name)
         and name == first_name
-        and comes_from(matcher, kind, rules)
+        and comes_from(checked, kind, rules)
     }
   }
 }
 
-spec fn comes_from(matcher: Matcher, kind: Kind, rules: [Rule]) -> Bool {
-  matcher.rule.kind == kind and any rule in rules { identical(rule, matcher.rule) }
+spec fn comes_from(checked: CheckedRule, kind: Kind, rules: [Rule]) -> Bool {
+  checked.rule.kind == kind and any rule in rules { identical(rule, checked.rule) }
 }
 
-spec fn holds(matchers: Map<Text, List<Matcher>>, starred: [Matcher], rule: Rule) -> Bool {
-  (any matcher in starred { identical(matcher.rule, rule) }) or any _, candidates in matchers {
-    any matcher in candidates { identical(matcher.rule, rule) }
+spec fn holds(
+  by_first_name: Map<Text, List<CheckedRule>>,
+  starred: [CheckedRule],
+  rule: Rule,
+) -> Bool {
+  (any checked in starred { identical(checked.rule, rule) }) or any _, filed in by_first_name {
+    any checked in filed { identical(checked.rule, rule) }
   }
 }
 
 // This is why a string only has to try the rules that are filed under its own names.
-proof fn only_indexed_rules_match(matcher: Matcher, index: TokenIndex) {
-  claim if rule_matches(matcher.rule, index.tokens) and matcher.token.first_name() is some(name) {
+proof fn only_indexed_rules_match(checked: CheckedRule, index: TokenIndex) {
+  claim if rule_matches(checked.rule, index.tokens) and checked.token.first_name() is some(name) {
     index.positions.has(name)
   }
 }
@@ -62,23 +66,23 @@ spec fn has_use(supports: Supports, name: Str, role: Role, at: Size) -> Bool {
 spec fn is_pooled(
   supports: Supports,
   before: Supports,
-  matchers: [Matcher],
+  candidates: [CheckedRule],
   tokens: [SharedToken],
 ) -> Bool {
   (every name: Text {
     supports.has(name)
-      == (before.has(name) or any matcher in matchers {
-        matcher.rule.name == name and rule_matches(matcher.rule, tokens)
+      == (before.has(name) or any checked in candidates {
+        checked.rule.name == name and rule_matches(checked.rule, tokens)
       })
   })
     and every name: Text {
       every role: Role {
         every at: Size {
           has_use(supports, name, role, at)
-            == (has_use(before, name, role, at) or any matcher in matchers {
-              matcher.rule.name == name
-                and rule_matches(matcher.rule, tokens)
-                and uses_token(matcher.rule, tokens, role, at)
+            == (has_use(before, name, role, at) or any checked in candidates {
+              checked.rule.name == name
+                and rule_matches(checked.rule, tokens)
+                and uses_token(checked.rule, tokens, role, at)
             })
         }
       }
