@@ -1,9 +1,9 @@
 // Laws about building a table and then using it. This file is only here for its proofs.
 import ./src/logs { has_spaces_for_plus_signs }
 import ./src/meaning {
-  Question, are_valid_patterns, ask, counts_as_product, is_harmless, is_hit, is_unexplained, occurs,
-  is_valid_table, name_fits, tokens_of, tokens_read, unexplained_before, unexplained_in,
-  written_version,
+  Question, are_valid_patterns, ask, counts_as_product, is_harmless, is_hit, is_named,
+  is_unexplained, is_valid_table, name_fits, occurs, tokens_of, tokens_read, unexplained_before,
+  unexplained_in, written_version,
 }
 import ./src/proofs/order {
   answer_ignores_order, have_same_items, unexplained_ignores_order, validity_ignores_order,
@@ -11,7 +11,7 @@ import ./src/proofs/order {
 import ./src/proofs/spacing {
   answer_ignores_text, findings_read_alike, read_alike, tokens_read_alike, unexplained_ignores_text,
 }
-import ./src/ranking { Imitation, is_imitated, is_named }
+import ./src/ranking { Imitation, is_imitated }
 import ./src/rules { Kind, Rule }
 import ./src/tables { Report, Table, matches_in }
 import ./src/unexplained {

@@ -1,6 +1,6 @@
 // Divides the matches of one kind into the best-supported ones and those that are set aside.
-import ./meaning { is_ascending, is_sorted_by_name }
-import ./ranking { Ranking, is_named }
+import ./meaning { is_ascending, is_named, is_sorted_by_name }
+import ./ranking { Ranking }
 import ./rules { Identity }
 
 // What a string says about one kind. Both lists are sorted by name.

@@ -4,11 +4,10 @@ part proofs/matching
 import bitset { BitSet }
 import ./checking { CheckedRule }
 import ./meaning {
-  Question, Role, covers, is_highest, is_hit, is_sorted_by_name, is_valid_rule, last_of, occurs,
-  occurs_at, reads_version, relies_on, rule_matches, uses_token,
+  Question, Role, covers, is_highest, is_hit, is_named, is_sorted_by_name, is_valid_rule, last_of,
+  occurs, occurs_at, reads_version, relies_on, rule_matches, uses_token,
 }
 import ./patterns { Occurrence, SharedToken, TokenIndex }
-import ./ranking { is_named }
 import ./rules { BadRule, Identity, Kind, Rule }
 import ./version { Version }
 

@@ -2,7 +2,7 @@
 // the code that matches rules, so that one slip can't change both.
 import ./findings { Finding }
 import ./patterns { SharedToken }
-import ./ranking { Imitation, Ranking, is_named }
+import ./ranking { Imitation, Ranking }
 import ./rules { Identity, Kind, Rule }
 import ./syntax { Token }
 import ./version { Version }
@@ -204,6 +204,10 @@ pub spec fn Question.has_answer(self, imitations: [Imitation], finding: Finding)
         entry.imitated_by.has(winner) == @sets_aside(imitations, winner, entry.identity.name)
       }
     }
+}
+
+pub spec fn is_named(identities: [Identity], name: Str) -> Bool {
+  any identity in identities { identity.name == name }
 }
 
 pub spec fn is_ascending(names: [Text]) -> Bool {

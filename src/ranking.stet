@@ -1,5 +1,7 @@
 // Says which identities win over which.
-import ./meaning { is_ascending, is_sorted_by_name }
+part proofs/ranking
+
+import ./meaning { is_ascending, is_named, is_sorted_by_name }
 import ./rules { Identity, Kind }
 
 // Says that `name` sends the tokens of `imitates`, which is of the same kind.
@@ -26,35 +28,8 @@ pub type Ranking { imitated: Map<Text, Set<Text>> }
     }
   }
 
-pub spec fn Ranking.outranks(self, winner: Str, loser: Str) -> Bool {
-  has_pair(@imitated, winner, loser)
-}
-
-pub spec fn Ranking.honors(self, kind: Kind, imitations: [Imitation]) -> Bool {
-  every imitation in imitations {
-    if imitation.kind == kind { @outranks(imitation.name, imitation.imitates) }
-  }
-}
-
-pub spec fn Ranking.is_part_of(self, other: Ranking) -> Bool {
-  every a: Text {
-    every b: Text {
-      if @outranks(a, b) { other.outranks(a, b) }
-    }
-  }
-}
-
-pub spec fn Ranking.has_only_listed_losers(self, kind: Kind, imitations: [Imitation]) -> Bool {
-  every a: Text {
-    every b: Text {
-      if @outranks(a, b) { is_imitated(imitations, kind, b) }
-    }
-  }
-}
-
-pub spec fn is_imitated(imitations: [Imitation], kind: Kind, name: Str) -> Bool {
-  any imitation in imitations { imitation.kind == kind and imitation.imitates == name }
-}
+// For each identity, those that it imitates directly.
+type Links = Map<Text, Set<Text>>
 
 pub fn Ranking.new(kind: Kind, imitations: [Imitation]) -> Ranking fails CircularImitation {
   claim if succeeds { result.honors(kind, imitations) }
@@ -78,73 +53,6 @@ pub fn Ranking.new(kind: Kind, imitations: [Imitation]) -> Ranking fails Circula
 
   ranking
 }
-
-// For each match, the names of the others that it loses to. What didn't match takes no memory.
-pub fn Ranking.winners_among(self, matches: [Identity]) -> List<List<Text>> {
-  proved require is_sorted_by_name(matches)
-  claim @lists_winners(result, matches, matches)
-
-  var winners = List.filled(matches.size, List<Text>())
-  for done, identity in matches {
-    invariant @lists_winners(winners, matches, matches[..done])
-
-    losers = @imitated.get(identity.name) else continue
-    add_winner(edit winners, matches, identity.name, losers)
-  }
-
-  winners
-}
-
-// Each match has a list, in order, of just those of `rivals` that outrank it.
-pub spec fn Ranking.lists_winners(
-  self,
-  winners: [List<Text>],
-  matches: [Identity],
-  rivals: [Identity],
-) -> Bool {
-  winners.size == matches.size and every at, names in winners {
-    is_ascending(names) and every name: Text {
-      names.has(name) == (is_named(rivals, name) and @outranks(name, matches[at].name))
-    }
-  }
-}
-
-// Adds a name to the list of each match that's among its losers. There may be thousands of either,
-// so it goes through whichever are fewer.
-fn add_winner(edit winners: List<List<Text>>, matches: [Identity], name: Text, losers: Set<Text>) {
-  spec before = old winners
-
-  proved require is_sorted_by_name(matches) and winners.size == matches.size
-  claim winners.size == matches.size
-  claim every at, names in winners {
-    names == if losers.has(matches[at].name) { before[at] + [name] } else { before[at] }
-  }
-
-  if losers.size < matches.size {
-    for loser in losers {
-      invariant winners.size == matches.size and every i, names in winners {
-        is_done = losers.has(matches[i].name) and not _rest.has(matches[i].name)
-        names == if is_done { before[i] + [name] } else { before[i] }
-      }
-
-      at = matches.partition_point(identity => identity.name < loser)
-      if at < matches.size and matches[at].name == loser { winners[at].push(name) }
-    }
-  } else {
-    for at, identity in matches {
-      if losers.has(identity.name) { winners[at].push(name) }
-    }
-  }
-}
-
-pub spec fn is_named(identities: [Identity], name: Str) -> Bool {
-  any identity in identities { identity.name == name }
-}
-
-spec fn Ranking.is_or_outranks(self, a: Str, b: Str) -> Bool { a == b or @outranks(a, b) }
-
-// For each identity, those that it imitates directly.
-type Links = Map<Text, Set<Text>>
 
 fn Ranking.add(edit self, imitation: Imitation, edit links: Links) fails CircularImitation {
   spec before = old self
@@ -262,39 +170,46 @@ fn add_new(edit found: Set<Text>, edit pending: List<Str>, names: Set<Text>) {
   }
 }
 
-// It ranks just the pairs that a chain of links joins.
-spec fn Ranking.follows(self, links: Links) -> Bool {
-  (every a: Text {
-    every b: Text {
-      if has_pair(links, a, b) { @outranks(a, b) }
-    }
-  })
-    and every names: Set<Text> {
-      if is_closed(names, links) { is_closed(names, @imitated) }
-    }
+// For each match, the names of the others that it loses to. What didn't match takes no memory.
+pub fn Ranking.winners_among(self, matches: [Identity]) -> List<List<Text>> {
+  proved require is_sorted_by_name(matches)
+  claim @lists_winners(result, matches, matches)
+
+  var winners = List.filled(matches.size, List<Text>())
+  for done, identity in matches {
+    invariant @lists_winners(winners, matches, matches[..done])
+
+    losers = @imitated.get(identity.name) else continue
+    add_winner(edit winners, matches, identity.name, losers)
+  }
+
+  winners
 }
 
-// No pair leads out of the set.
-spec fn is_closed(names: Set<Text>, pairs: Map<Text, Set<Text>>) -> Bool {
-  every a: Text {
-    every b: Text {
-      if names.has(a) and has_pair(pairs, a, b) { names.has(b) }
+// Adds a name to the list of each match that's among its losers. There may be thousands of either,
+// so it goes through whichever are fewer.
+fn add_winner(edit winners: List<List<Text>>, matches: [Identity], name: Text, losers: Set<Text>) {
+  spec before = old winners
+
+  proved require is_sorted_by_name(matches) and winners.size == matches.size
+  claim winners.size == matches.size
+  claim every at, names in winners {
+    names == if losers.has(matches[at].name) { before[at] + [name] } else { before[at] }
+  }
+
+  if losers.size < matches.size {
+    for loser in losers {
+      invariant winners.size == matches.size and every i, names in winners {
+        is_done = losers.has(matches[i].name) and not _rest.has(matches[i].name)
+        names == if is_done { before[i] + [name] } else { before[i] }
+      }
+
+      at = matches.partition_point(identity => identity.name < loser)
+      if at < matches.size and matches[at].name == loser { winners[at].push(name) }
+    }
+  } else {
+    for at, identity in matches {
+      if losers.has(identity.name) { winners[at].push(name) }
     }
   }
-}
-
-// This is why the search ends.
-proof fn cannot_outgrow(found: Set<Text>, before: Set<Text>, first: Text, order: Ranking) {
-  require every name in found { before.has(name) or order.is_or_outranks(first, name) }
-  claim found.size <= before.size + 1 + order.losers_of(first).size
-
-  pigeonhole(found.keys(), name => name, before.keys() + [first] + order.losers_of(first))
-}
-
-spec fn Ranking.losers_of(self, winner: Str) -> [Text] {
-  if @imitated.get(winner) is some(losers) { losers.keys() } else { [] }
-}
-
-spec fn has_pair(sets: Map<Text, Set<Text>>, key: Str, member: Str) -> Bool {
-  sets.get(key) is some(set) and set.has(member)
 }

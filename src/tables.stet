@@ -3,11 +3,11 @@ import ./findings { Finding }
 import ./logs
 import ./matching { RuleSet }
 import ./meaning {
-  are_valid_patterns, ask, has_rules_for, imitates, is_sorted_by_name, is_evidence, is_harmless,
-  is_valid_pattern, is_valid_table, shared, tokens_read, unexplained_in,
+  are_valid_patterns, ask, has_rules_for, imitates, is_evidence, is_harmless, is_named,
+  is_sorted_by_name, is_valid_pattern, is_valid_table, shared, tokens_read, unexplained_in,
 }
 import ./patterns { Pattern, SharedToken, TokenFlaw, TokenIndex }
-import ./ranking { CircularImitation, Imitation, Ranking, is_named }
+import ./ranking { CircularImitation, Imitation, Ranking }
 import ./rules { BadRule, Identity, Kind, Rule }
 import ./syntax
 import ./unexplained {

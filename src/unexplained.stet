@@ -3,11 +3,11 @@ part proofs/unexplained
 
 import ./findings { Finding }
 import ./meaning {
-  Question, counts_as_product, covers, is_unexplained, relies_on, rule_matches, tokens_read,
-  unexplained_before,
+  Question, counts_as_product, covers, is_named, is_unexplained, relies_on, rule_matches,
+  tokens_read, unexplained_before,
 }
 import ./patterns { Pattern, SharedToken, TokenIndex }
-import ./ranking { Imitation, is_named }
+import ./ranking { Imitation }
 import ./rules { Identity, Rule }
 import ./syntax { Token }
 import ./tables { matches_in }

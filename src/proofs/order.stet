@@ -1,11 +1,11 @@
 // Shows that meaning.stet leaves only one answer, which can't depend on the order of the table.
 import /src/findings { Finding }
 import /src/meaning {
-  Question, Role, imitates, is_ascending, is_highest, is_sorted_by_name, is_unexplained,
+  Question, Role, imitates, is_ascending, is_highest, is_named, is_sorted_by_name, is_unexplained,
   is_valid_table, unexplained_before,
 }
 import /src/patterns { SharedToken }
-import /src/ranking { Imitation, Ranking, is_named }
+import /src/ranking { Imitation, Ranking }
 import /src/rules { Identity, Kind, Rule }
 import /src/syntax { Token }
 import /src/version { Version }

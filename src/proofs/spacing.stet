@@ -3,11 +3,11 @@
 import /src/findings { Finding }
 import /src/logs { has_spaces_for_plus_signs, only_plus_signs_change }
 import /src/meaning {
-  Question, Role, counts_as_product, covers, is_highest, is_hit, is_sorted_by_name, occurs_at,
-  reads_version, relies_on, rule_matches, tokens_read, unexplained_before,
+  Question, Role, counts_as_product, covers, is_highest, is_hit, is_named, is_sorted_by_name,
+  occurs_at, reads_version, relies_on, rule_matches, tokens_read, unexplained_before,
 }
 import /src/patterns { SharedToken }
-import /src/ranking { Imitation, is_named }
+import /src/ranking { Imitation }
 import /src/rules { Identity, Rule }
 import /src/syntax { Token }
 import /src/version { Version }
