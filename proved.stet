@@ -1,7 +1,7 @@
 // Laws about building a table and then using it. This file is only here for its proofs.
 import ./src/logs { has_spaces_for_plus_signs }
 import ./src/meaning {
-  Question, are_valid_patterns, ask, counts_as_product, is_harmless, is_hit, is_named,
+  Question, are_valid_patterns, ask, counts_as_product, has_identity, is_harmless, is_hit,
   is_unexplained, is_valid_table, name_fits, occurs, tokens_of, tokens_read, unexplained_before,
   unexplained_in, written_version,
 }
@@ -55,7 +55,7 @@ pub fn no_match_is_lost_or_made_up(
   claim succeeds == is_valid_table(rules, imitations)
   claim if succeeds {
     every name: Text {
-      is_named(matches_in(result.of(kind)), name) == question.matches(name)
+      has_identity(matches_in(result.of(kind)), name) == question.matches(name)
     }
   }
 
@@ -78,8 +78,8 @@ pub fn an_imitator_always_wins(
   claim succeeds == is_valid_table(rules, imitations)
   claim if succeeds {
     every imitation in imitations {
-      if is_named(matches_in(result.of(imitation.kind)), imitation.name) {
-        not is_named(result.of(imitation.kind).best, imitation.imitates)
+      if has_identity(matches_in(result.of(imitation.kind)), imitation.name) {
+        not has_identity(result.of(imitation.kind).best, imitation.imitates)
       }
     }
   }
@@ -87,7 +87,7 @@ pub fn an_imitator_always_wins(
   claim if succeeds {
     every imitation in imitations {
       if ask(rules, imitation.kind, text, plus_is_space).matches(imitation.name) {
-        not is_named(result.of(imitation.kind).best, imitation.imitates)
+        not has_identity(result.of(imitation.kind).best, imitation.imitates)
       }
     }
   }
@@ -109,7 +109,7 @@ pub fn an_unranked_match_is_named(
     every name: Text {
       if ask(rules, kind, text, plus_is_space).matches(name)
           and not is_imitated(imitations, kind, name) {
-        is_named(result.of(kind).best, name)
+        has_identity(result.of(kind).best, name)
       }
     }
   }
@@ -125,7 +125,7 @@ pub fn a_rule_matches_its_own_token(rules: [Rule], imitations: [Imitation], rule
       and rules.has(rule)
       and rule.also.is_empty()
       and written_version(rule) is not none {
-    is_named(matches_in(result.of(rule.kind)), rule.name)
+    has_identity(matches_in(result.of(rule.kind)), rule.name)
   } by {
     prove every word in tokens_of(rule.token) {
       name_fits(word.name.bytes.lower_ascii(), word.name.bytes.lower_ascii())

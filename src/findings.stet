@@ -1,5 +1,5 @@
 // Divides the matches of one kind into the best-supported ones and those that are set aside.
-import ./meaning { is_ascending, is_named, is_sorted_by_name }
+import ./meaning { has_identity, is_ascending, is_sorted_by_name }
 import ./ranking { Ranking }
 import ./rules { Identity }
 
@@ -20,33 +20,33 @@ pub fn Finding.only(self) -> read Identity? {
 }
 
 // The matches are moved into the finding, so that no evidence is held twice.
-pub fn decide(take matches: List<Identity>, order: Ranking) -> Finding {
+pub fn decide(take matches: List<Identity>, ranking: Ranking) -> Finding {
   spec all = old matches
 
   proved require is_sorted_by_name(matches)
-  claim identical(result.best, all.filter(identity => not loses(identity, all, order)))
+  claim identical(result.best, all.filter(identity => not loses(identity, all, ranking)))
   claim identical(
     result.set_aside.map(entry => entry.identity),
-    all.filter(identity => loses(identity, all, order)),
+    all.filter(identity => loses(identity, all, ranking)),
   )
-  claim every entry in result.set_aside { entry.is_explained(all, order) }
-  claim result.best.is_empty() == all.is_empty() by { one_is_unbeaten(all, order) }
+  claim every entry in result.set_aside { entry.is_explained(all, ranking) }
+  claim result.best.is_empty() == all.is_empty() by { one_is_unbeaten(all, ranking) }
   claim every entry in result.set_aside { is_ascending(entry.imitated_by) }
 
-  var winners = order.winners_among(matches)
+  var winners = ranking.winners_among(matches)
   var best = List<Identity>(), set_aside = List<SetAside>()
   for at, identity in take matches {
-    invariant identical(best, all[..at].filter(done => not loses(done, all, order)))
+    invariant identical(best, all[..at].filter(done => not loses(done, all, ranking)))
     invariant identical(
       set_aside.map(entry => entry.identity),
-      all[..at].filter(done => loses(done, all, order)),
+      all[..at].filter(done => loses(done, all, ranking)),
     )
 
     imitated_by = replace(edit winners[at], [])
 
     // If there are any names, the first is a match that this one loses to.
     prove if imitated_by.size > 0 { imitated_by.has(imitated_by[0]) }
-    prove imitated_by.is_empty() == not loses(identity, all, order)
+    prove imitated_by.is_empty() == not loses(identity, all, ranking)
     if imitated_by.is_empty() {
       best.push(identity)
     } else {
@@ -57,18 +57,19 @@ pub fn decide(take matches: List<Identity>, order: Ranking) -> Finding {
   Finding { best, set_aside }
 }
 
-pub spec fn loses(identity: Identity, matches: [Identity], order: Ranking) -> Bool {
-  any other in matches { order.outranks(other.name, identity.name) }
+pub spec fn loses(identity: Identity, matches: [Identity], ranking: Ranking) -> Bool {
+  any other in matches { ranking.outranks(other.name, identity.name) }
 }
 
-spec fn SetAside.is_explained(self, matches: [Identity], order: Ranking) -> Bool {
+spec fn SetAside.is_explained(self, matches: [Identity], ranking: Ranking) -> Bool {
   every name: Text {
-    @imitated_by.has(name) == (is_named(matches, name) and order.outranks(name, @identity.name))
+    @imitated_by.has(name)
+      == (has_identity(matches, name) and ranking.outranks(name, @identity.name))
   }
 }
 
-proof fn one_is_unbeaten(matches: [Identity], order: Ranking) {
-  claim matches.size == 0 or any identity in matches { not loses(identity, matches, order) }
+proof fn one_is_unbeaten(matches: [Identity], ranking: Ranking) {
+  claim matches.size == 0 or any identity in matches { not loses(identity, matches, ranking) }
 
-  if matches.size > 1 { one_is_unbeaten(matches[..matches.size - 1], order) }
+  if matches.size > 1 { one_is_unbeaten(matches[..matches.size - 1], ranking) }
 }

@@ -1,13 +1,13 @@
 import ./ranking { Imitation }
 
 fn finding_for(names: [Str]) -> Finding {
-  order = Ranking(:client, [
+  ranking = Ranking(:client, [
     Imitation { kind: :client, name: "Edge", imitates: "Chrome" },
     Imitation { kind: :client, name: "Opera", imitates: "Chrome" },
     Imitation { kind: :client, name: "Chrome", imitates: "Safari" },
   ])
 
-  decide(names.map(name => Identity { name, version: none, evidence: [] }), order)
+  decide(names.map(name => Identity { name, version: none, evidence: [] }), ranking)
 }
 
 fn Finding.reasons(self) -> List<Text> {

@@ -4,8 +4,8 @@ part proofs/matching
 import bitset { BitSet }
 import ./checking { CheckedRule }
 import ./meaning {
-  Question, Role, covers, is_highest, is_hit, is_named, is_sorted_by_name, is_valid_rule, last_of,
-  occurs, occurs_at, reads_version, relies_on, rule_matches, uses_token,
+  Question, Role, covers, has_identity, is_highest, is_hit, is_sorted_by_name, is_valid_rule,
+  last_of, occurs, occurs_at, reads_version, relies_on, rule_matches, uses_token,
 }
 import ./patterns { Occurrence, SharedToken, TokenIndex }
 import ./rules { BadRule, Identity, Kind, Rule }
@@ -57,7 +57,7 @@ pub fn RuleSet.new(kind: Kind, rules: [Rule]) -> RuleSet fails BadRule {
 pub fn RuleSet.matches(self, index: TokenIndex) -> List<Identity> {
   spec question = @question(index.tokens)
 
-  claim every name: Text { is_named(result, name) == question.matches(name) }
+  claim every name: Text { has_identity(result, name) == question.matches(name) }
   claim every identity in result { question.yields(identity) }
   claim is_sorted_by_name(result)
   claim every identity in result {
@@ -71,7 +71,7 @@ pub fn RuleSet.matches(self, index: TokenIndex) -> List<Identity> {
   identities.reserve(supports.size)
   for name, support in supports {
     invariant every other: Text {
-      is_named(identities, other) == (supports.has(other) and not _rest.has(other))
+      has_identity(identities, other) == (supports.has(other) and not _rest.has(other))
     }
 
     invariant every identity in identities { question.yields(identity) }

@@ -173,8 +173,8 @@ pub spec fn Question.yields(self, identity: Identity) -> Bool {
 pub spec fn imitates(imitations: [Imitation], kind: Kind, name: Str, original: Str) -> Bool {
   opaque
 
-  every order: Ranking {
-    if order.honors(kind, imitations) { order.outranks(name, original) }
+  every ranking: Ranking {
+    if ranking.honors(kind, imitations) { ranking.outranks(name, original) }
   }
 }
 
@@ -190,10 +190,10 @@ pub spec fn Question.is_beaten(self, imitations: [Imitation], name: Str) -> Bool
 pub spec fn Question.has_answer(self, imitations: [Imitation], finding: Finding) -> Bool {
   losers = finding.set_aside.map(entry => entry.identity)
   (every name: Text {
-    is_named(finding.best, name) == (@matches(name) and not @is_beaten(imitations, name))
+    has_identity(finding.best, name) == (@matches(name) and not @is_beaten(imitations, name))
   })
     and (every name: Text {
-      is_named(losers, name) == (@matches(name) and @is_beaten(imitations, name))
+      has_identity(losers, name) == (@matches(name) and @is_beaten(imitations, name))
     })
     and (every identity in finding.best { @yields(identity) })
     and (every identity in losers { @yields(identity) })
@@ -206,7 +206,7 @@ pub spec fn Question.has_answer(self, imitations: [Imitation], finding: Finding)
     }
 }
 
-pub spec fn is_named(identities: [Identity], name: Str) -> Bool {
+pub spec fn has_identity(identities: [Identity], name: Str) -> Bool {
   any identity in identities { identity.name == name }
 }
 
@@ -296,7 +296,7 @@ pub spec fn is_valid_table(rules: [Rule], imitations: [Imitation]) -> Bool {
   (every rule in rules { is_valid_rule(rule) })
     and has_rules_for(rules, imitations)
     and every kind: Kind {
-      any order: Ranking { order.honors(kind, imitations) }
+      any ranking: Ranking { ranking.honors(kind, imitations) }
     }
 }
 

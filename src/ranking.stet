@@ -1,7 +1,7 @@
 // Says which identities win over which.
 part proofs/ranking
 
-import ./meaning { is_ascending, is_named, is_sorted_by_name }
+import ./meaning { has_identity, is_ascending, is_sorted_by_name }
 import ./rules { Identity, Kind }
 
 // Says that `name` sends the tokens of `imitates`, which is of the same kind.
@@ -17,8 +17,8 @@ CircularImitation is Shown {
   }
 }
 
-// For each identity of one kind, all that it imitates, directly or through others.
-pub type Ranking { imitated: Map<Text, Set<Text>> }
+// For each identity of one kind, all that it outranks, by imitating them directly or in a chain.
+pub type Ranking { outranked: Map<Text, Set<Text>> }
   claim every a: Text { not @outranks(a, a) }
   claim every a: Text {
     every b: Text {
@@ -41,7 +41,7 @@ pub fn Ranking.new(kind: Kind, imitations: [Imitation]) -> Ranking fails Circula
     if other.honors(kind, imitations) { succeeds and result.is_part_of(other) }
   }
 
-  var ranking = Ranking { imitated: Map() }, links: Links = Map()
+  var ranking = Ranking { outranked: Map() }, links: Links = Map()
   for at, imitation in imitations {
     invariant ranking.honors(kind, imitations[..at])
     invariant every other: Ranking {
@@ -72,63 +72,63 @@ fn Ranking.add(edit self, imitation: Imitation, edit links: Links) fails Circula
   }
 
   Imitation { name, imitates, .. } = imitation
-  if name == imitates or @imitated.get(imitates) is some(losers) and losers.has(name) {
+  if name == imitates or @outranked.get(imitates) is some(losers) and losers.has(name) {
     fail CircularImitation { imitation }
   }
 
-  pass_up(edit @imitated, name, imitates, links, proof_only(before))
+  pass_up(edit @outranked, name, imitates, links, proof_only(before))
   links.get_or_insert(name, Set()).add(imitates)
 }
 
 // Gives a new loser, and all that it outranks, to an identity and to each one that outranks it.
 fn pass_up(
-  edit imitated: Map<Text, Set<Text>>,
+  edit outranked: Map<Text, Set<Text>>,
   name: Str,
   loser: Str,
   links: Links,
-  order: ProofOnly<Ranking>,
+  ranking: ProofOnly<Ranking>,
 ) {
-  spec before = old imitated
+  spec before = old outranked
 
-  proved require order.follows(links)
-  proved require every _, losers in imitated { is_closed(losers, links) }
+  proved require ranking.follows(links)
+  proved require every _, losers in outranked { is_closed(losers, links) }
   claim every a: Text {
     every b: Text {
-      has_pair(imitated, a, b)
+      has_pair(outranked, a, b)
         == (has_pair(before, a, b)
-          or (a == name or has_pair(before, a, name)) and order.is_or_outranks(loser, b))
+          or (a == name or has_pair(before, a, name)) and ranking.is_or_outranks(loser, b))
     }
   }
 
-  for _, edit losers in imitated {
+  for _, edit losers in outranked {
     invariant every a: Text {
       every b: Text {
-        has_pair(imitated, a, b)
+        has_pair(outranked, a, b)
           == (has_pair(before, a, b)
-            or not _rest.has(a) and has_pair(before, a, name) and order.is_or_outranks(loser, b))
+            or not _rest.has(a) and has_pair(before, a, name) and ranking.is_or_outranks(loser, b))
       }
     }
 
-    if losers.has(name) { add_reachable(edit losers, loser, links, order) }
+    if losers.has(name) { add_reachable(edit losers, loser, links, ranking) }
   }
 
-  add_reachable(edit imitated.get_or_insert(name, Set()), loser, links, order)
+  add_reachable(edit outranked.get_or_insert(name, Set()), loser, links, ranking)
 }
 
 // Adds a name and all that its links lead to. It stops at any that's there already, so a winner
 // follows each link once while the whole table is built, however many routes lead to it.
-fn add_reachable(edit losers: Set<Text>, first: Str, links: Links, order: ProofOnly<Ranking>) {
+fn add_reachable(edit losers: Set<Text>, first: Str, links: Links, ranking: ProofOnly<Ranking>) {
   spec before = old losers
 
-  proved require order.follows(links) and is_closed(losers, links)
+  proved require ranking.follows(links) and is_closed(losers, links)
   claim every b: Text {
-    losers.has(b) == (before.has(b) or order.is_or_outranks(first, b))
+    losers.has(b) == (before.has(b) or ranking.is_or_outranks(first, b))
   }
 
-  spec limit = before.size + 1 + order.losers_of(first).size
+  spec limit = before.size + 1 + ranking.losers_of(first).size
   var pending = List<Str>()
   if losers.add(first) { pending.push(first) }
-  proof cannot_outgrow(losers, before, first, order)
+  proof cannot_outgrow(losers, before, first, ranking)
   while pending.pop() is some(name) {
     invariant losers.has(first) and losers.size <= limit
     invariant every b: Text {
@@ -136,10 +136,10 @@ fn add_reachable(edit losers: Set<Text>, first: Str, links: Links, order: ProofO
     }
 
     invariant every b: Text {
-      if losers.has(b) { before.has(b) or order.is_or_outranks(first, b) }
+      if losers.has(b) { before.has(b) or ranking.is_or_outranks(first, b) }
     }
 
-    invariant every waiting in pending { order.is_or_outranks(first, waiting) }
+    invariant every waiting in pending { ranking.is_or_outranks(first, waiting) }
     invariant every a: Text {
       every b: Text {
         if losers.has(a) and has_pair(links, a, b) { losers.has(b) or pending.has(a) }
@@ -148,8 +148,8 @@ fn add_reachable(edit losers: Set<Text>, first: Str, links: Links, order: ProofO
 
     decreases pending.size + limit - losers.size
 
-    if links.get(name) is some(imitated) { add_new(edit losers, edit pending, imitated) }
-    proof cannot_outgrow(losers, before, first, order)
+    if links.get(name) is some(linked) { add_new(edit losers, edit pending, linked) }
+    proof cannot_outgrow(losers, before, first, ranking)
   }
 }
 
@@ -179,7 +179,7 @@ pub fn Ranking.winners_among(self, matches: [Identity]) -> List<List<Text>> {
   for done, identity in matches {
     invariant @lists_winners(winners, matches, matches[..done])
 
-    losers = @imitated.get(identity.name) else continue
+    losers = @outranked.get(identity.name) else continue
     add_winner(edit winners, matches, identity.name, losers)
   }
 

@@ -7,8 +7,8 @@ test "imitation carries along a chain, whichever link is listed first" {
   links.swap(0, each(0..3))
   links.swap(1, each(1..3))
   ranking = ranking_of(links)
-  expect ranking.imitated["Edge"].keys().sorted() == ["Chrome", "Mozilla", "Safari"]
-  expect ranking.imitated["Safari"].keys() == ["Mozilla"]
+  expect ranking.outranked["Edge"].keys().sorted() == ["Chrome", "Mozilla", "Safari"]
+  expect ranking.outranked["Safari"].keys() == ["Mozilla"]
 }
 
 test "a circle is refused" {
@@ -20,10 +20,10 @@ test "a circle is refused" {
 
 test "neither a repeat nor a second route is a circle" {
   ranking = ranking_of([("A", "B"), ("A", "B"), ("B", "C"), ("A", "C")])
-  expect ranking.imitated["A"].keys().sorted() == ["B", "C"]
+  expect ranking.outranked["A"].keys().sorted() == ["B", "C"]
 }
 
 test "imitations of another kind are ignored" {
-  expect Ranking(:client, [Imitation { kind: :engine, name: "A", imitates: "B" }]).imitated
+  expect Ranking(:client, [Imitation { kind: :engine, name: "A", imitates: "B" }]).outranked
     .is_empty()
 }

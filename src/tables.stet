@@ -3,7 +3,7 @@ import ./findings { Finding }
 import ./logs
 import ./matching { RuleSet }
 import ./meaning {
-  are_valid_patterns, ask, has_rules_for, imitates, is_evidence, is_harmless, is_named,
+  are_valid_patterns, ask, has_identity, has_rules_for, imitates, is_evidence, is_harmless,
   is_sorted_by_name, is_valid_pattern, is_valid_table, shared, tokens_read, unexplained_in,
 }
 import ./patterns { Pattern, SharedToken, TokenFlaw, TokenIndex }
@@ -30,11 +30,11 @@ pub type Table {
   claim @engines.is_built_from(:engine, @rules, @imitations)
   claim @platforms.is_built_from(:platform, @rules, @imitations)
 
-type Section { rule_set: RuleSet, order: Ranking, imitations: ProofOnly<List<Imitation>> }
-  claim @order.has_only_listed_losers(@rule_set.kind, @imitations)
+type Section { rule_set: RuleSet, ranking: Ranking, imitations: ProofOnly<List<Imitation>> }
+  claim @ranking.has_only_listed_losers(@rule_set.kind, @imitations)
   claim every a: Text {
     every b: Text {
-      @order.outranks(a, b) == imitates(@imitations, @rule_set.kind, a, b)
+      @ranking.outranks(a, b) == imitates(@imitations, @rule_set.kind, a, b)
     }
   }
 
@@ -88,7 +88,7 @@ pub fn Table.new(rules: [Rule], imitations: [Imitation]) -> Table
   claim if succeeds {
     every kind: Kind {
       every other: Ranking {
-        if other.honors(kind, imitations) { result.section(kind).order.is_part_of(other) }
+        if other.honors(kind, imitations) { result.section(kind).ranking.is_part_of(other) }
       }
     }
   }
@@ -141,7 +141,7 @@ pub fn Table.identify(self, text: Str, plus_is_space: Bool = false) -> Report {
     ask(@rules, kind, text, plus_is_space).has_answer(@imitations, result.of(kind))
   }
 
-  claim every kind: Kind { is_ranked_by(result.of(kind), @section(kind).order) }
+  claim every kind: Kind { is_ranked_by(result.of(kind), @section(kind).ranking) }
   claim every kind: Kind { has_real_evidence(result.of(kind), text) }
   claim every token in result.unexplained { token.is_in(text) }
   claim identical(result.unexplained, unexplained_in(@rules, @harmless_tokens, text, plus_is_space))
@@ -201,7 +201,7 @@ fn Section.new(kind: Kind, rules: [Rule], imitations: [Imitation]) -> Section {
 
   Section {
     rule_set: RuleSet(kind, rules),
-    order: Ranking(kind, imitations),
+    ranking: Ranking(kind, imitations),
     imitations: proof_only(imitations),
   }
 }
@@ -210,7 +210,7 @@ fn Section.find(self, index: TokenIndex) -> Finding {
   spec question = @rule_set.question(index.tokens)
 
   claim question.has_answer(@imitations, result)
-  claim is_ranked_by(result, @order)
+  claim is_ranked_by(result, @ranking)
   claim every identity in matches_in(result) {
     every token in identity.evidence {
       any original in index.tokens { identical(token, original) }
@@ -219,20 +219,20 @@ fn Section.find(self, index: TokenIndex) -> Finding {
 
   found = @rule_set.matches(index)
   spec matches = found
-  finding = findings.decide(found, @order)
+  finding = findings.decide(found, @ranking)
   prove every identity in matches {
-    findings.loses(identity, matches, @order) == question.is_beaten(@imitations, identity.name)
+    findings.loses(identity, matches, @ranking) == question.is_beaten(@imitations, identity.name)
   }
 
   prove is_sorted_by_name(finding.best)
   prove is_sorted_by_name(finding.set_aside.map(entry => entry.identity))
   prove every name: Text {
-    is_named(finding.best, name)
+    has_identity(finding.best, name)
       == (question.matches(name) and not question.is_beaten(@imitations, name))
   }
 
   prove every name: Text {
-    is_named(finding.set_aside.map(entry => entry.identity), name)
+    has_identity(finding.set_aside.map(entry => entry.identity), name)
       == (question.matches(name) and question.is_beaten(@imitations, name))
   }
 
@@ -254,18 +254,18 @@ spec fn Table.section(self, kind: Kind) -> Section {
 }
 
 pub spec fn Table.ranks(self, kind: Kind, winner: Str, loser: Str) -> Bool {
-  @section(kind).order.outranks(winner, loser)
+  @section(kind).ranking.outranks(winner, loser)
 }
 
 pub spec fn matches_in(finding: Finding) -> [Identity] {
   finding.best + finding.set_aside.map(entry => entry.identity)
 }
 
-spec fn is_ranked_by(finding: Finding, order: Ranking) -> Bool {
+spec fn is_ranked_by(finding: Finding, ranking: Ranking) -> Bool {
   matches = matches_in(finding)
   (finding.best.size == 0) == (matches.size == 0)
-    and (every identity in finding.best { not findings.loses(identity, matches, order) })
-    and every entry in finding.set_aside { findings.loses(entry.identity, matches, order) }
+    and (every identity in finding.best { not findings.loses(identity, matches, ranking) })
+    and every entry in finding.set_aside { findings.loses(entry.identity, matches, ranking) }
 }
 
 spec fn has_real_evidence(finding: Finding, text: Str) -> Bool {

@@ -3,7 +3,7 @@ part proofs/unexplained
 
 import ./findings { Finding }
 import ./meaning {
-  Question, counts_as_product, covers, is_named, is_unexplained, relies_on, rule_matches,
+  Question, counts_as_product, covers, has_identity, is_unexplained, relies_on, rule_matches,
   tokens_read, unexplained_before,
 }
 import ./patterns { Pattern, SharedToken, TokenIndex }

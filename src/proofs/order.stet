@@ -1,8 +1,8 @@
 // Shows that meaning.stet leaves only one answer, which can't depend on the order of the table.
 import /src/findings { Finding }
 import /src/meaning {
-  Question, Role, imitates, is_ascending, is_highest, is_named, is_sorted_by_name, is_unexplained,
-  is_valid_table, unexplained_before,
+  Question, Role, has_identity, imitates, is_ascending, is_highest, is_sorted_by_name,
+  is_unexplained, is_valid_table, unexplained_before,
 }
 import /src/patterns { SharedToken }
 import /src/ranking { Imitation, Ranking }
@@ -42,8 +42,8 @@ pub proof fn answer_ignores_order(
   require a.has_answer(imitations_a, finding_a), b.has_answer(imitations_b, finding_b)
   claim identical(finding_a, finding_b)
 
-  prove every order: Ranking {
-    order.honors(a.kind, imitations_a) == order.honors(a.kind, imitations_b)
+  prove every ranking: Ranking {
+    ranking.honors(a.kind, imitations_a) == ranking.honors(a.kind, imitations_b)
   }
 
   prove every name: Text { a.matches(name) == b.matches(name) }
@@ -91,7 +91,7 @@ spec fn are_alike(a: Question, b: Question) -> Bool {
 proof fn identities_agree(a: Question, xs: [Identity], b: Question, ys: [Identity]) {
   require are_alike(a, b), is_sorted_by_name(xs), is_sorted_by_name(ys)
   require every x in xs { a.yields(x) }, every y in ys { b.yields(y) }
-  require every name: Text { is_named(xs, name) == is_named(ys, name) }
+  require every name: Text { has_identity(xs, name) == has_identity(ys, name) }
   claim identical(xs, ys)
 
   prove every x in xs {
@@ -102,8 +102,8 @@ proof fn identities_agree(a: Question, xs: [Identity], b: Question, ys: [Identit
     same_tokens_are_used(a, b, x.name, :evidence, a.tokens.size)
   }
 
-  prove every x in xs { is_named(ys, x.name) }
-  prove every y in ys { is_named(xs, y.name) }
+  prove every x in xs { has_identity(ys, x.name) }
+  prove every y in ys { has_identity(xs, y.name) }
 }
 
 pub proof fn names_agree(xs: [Text], ys: [Text]) {

@@ -2,7 +2,7 @@
 part of ranking
 
 pub spec fn Ranking.outranks(self, winner: Str, loser: Str) -> Bool {
-  has_pair(@imitated, winner, loser)
+  has_pair(@outranked, winner, loser)
 }
 
 spec fn Ranking.is_or_outranks(self, a: Str, b: Str) -> Bool { a == b or @outranks(a, b) }
@@ -45,7 +45,7 @@ spec fn Ranking.follows(self, links: Links) -> Bool {
     }
   })
     and every names: Set<Text> {
-      if is_closed(names, links) { is_closed(names, @imitated) }
+      if is_closed(names, links) { is_closed(names, @outranked) }
     }
 }
 
@@ -59,15 +59,15 @@ spec fn is_closed(names: Set<Text>, pairs: Map<Text, Set<Text>>) -> Bool {
 }
 
 // This is why the search ends.
-proof fn cannot_outgrow(found: Set<Text>, before: Set<Text>, first: Text, order: Ranking) {
-  require every name in found { before.has(name) or order.is_or_outranks(first, name) }
-  claim found.size <= before.size + 1 + order.losers_of(first).size
+proof fn cannot_outgrow(found: Set<Text>, before: Set<Text>, first: Text, ranking: Ranking) {
+  require every name in found { before.has(name) or ranking.is_or_outranks(first, name) }
+  claim found.size <= before.size + 1 + ranking.losers_of(first).size
 
-  pigeonhole(found.keys(), name => name, before.keys() + [first] + order.losers_of(first))
+  pigeonhole(found.keys(), name => name, before.keys() + [first] + ranking.losers_of(first))
 }
 
 spec fn Ranking.losers_of(self, winner: Str) -> [Text] {
-  if @imitated.get(winner) is some(losers) { losers.keys() } else { [] }
+  if @outranked.get(winner) is some(losers) { losers.keys() } else { [] }
 }
 
 // Each match has a list, in order, of just those of `rivals` that outrank it.
@@ -79,7 +79,7 @@ pub spec fn Ranking.lists_winners(
 ) -> Bool {
   winners.size == matches.size and every at, names in winners {
     is_ascending(names) and every name: Text {
-      names.has(name) == (is_named(rivals, name) and @outranks(name, matches[at].name))
+      names.has(name) == (has_identity(rivals, name) and @outranks(name, matches[at].name))
     }
   }
 }

@@ -3,7 +3,7 @@
 import /src/findings { Finding }
 import /src/logs { has_spaces_for_plus_signs, only_plus_signs_change }
 import /src/meaning {
-  Question, Role, counts_as_product, covers, is_highest, is_hit, is_named, is_sorted_by_name,
+  Question, Role, counts_as_product, covers, has_identity, is_highest, is_hit, is_sorted_by_name,
   occurs_at, reads_version, relies_on, rule_matches, tokens_read, unexplained_before,
 }
 import /src/patterns { SharedToken }
@@ -115,7 +115,7 @@ spec fn differ_in_text(a: Question, b: Question) -> Bool {
 proof fn identities_ignore_text(a: Question, xs: [Identity], b: Question, ys: [Identity]) {
   require differ_in_text(a, b), is_sorted_by_name(xs), is_sorted_by_name(ys)
   require every x in xs { a.yields(x) }, every y in ys { b.yields(y) }
-  require every name: Text { is_named(xs, name) == is_named(ys, name) }
+  require every name: Text { has_identity(xs, name) == has_identity(ys, name) }
   claim identities_read_alike(xs, ys)
 
   names_agree(xs.map(x => x.name), ys.map(y => y.name))

@@ -47,7 +47,7 @@ pub proof fn evidence_is_relied_on(question: Question, imitations: [Imitation], 
 
   prove every rule in question.rules {
     if rule.kind == question.kind and rule_matches(rule, tokens) {
-      is_named(matches_in(finding), rule.name)
+      has_identity(matches_in(finding), rule.name)
     }
   } by {
     prove if rule.kind == question.kind and rule_matches(rule, tokens) {
