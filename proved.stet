@@ -92,7 +92,17 @@ pub fn an_imitator_always_wins(
     }
   }
 
-  Table(rules, imitations).identify(text, plus_is_space)
+  report = Table(rules, imitations).identify(text, plus_is_space)
+
+  // Without this step, the prover needs a long search.
+  prove every imitation in imitations {
+    question = ask(rules, imitation.kind, text, plus_is_space)
+    if has_identity(matches_in(report.of(imitation.kind)), imitation.name) {
+      question.sets_aside(imitations, imitation.name, imitation.imitates)
+    }
+  }
+
+  report
 }
 
 // A match that nothing is said to imitate is always named, whatever else matches. This doesn't

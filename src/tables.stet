@@ -30,6 +30,7 @@ pub type Table {
   claim @engines.is_built_from(:engine, @rules, @imitations)
   claim @platforms.is_built_from(:platform, @rules, @imitations)
 
+// The rules and the ranking of one kind. It ranks just the pairs that the imitations do.
 type Section { rule_set: RuleSet, ranking: Ranking, imitations: ProofOnly<List<Imitation>> }
   claim @ranking.has_only_listed_losers(@rule_set.kind, @imitations)
   claim every a: Text {
@@ -79,21 +80,6 @@ pub fn Table.new(rules: [Rule], imitations: [Imitation]) -> Table
     fails BadRule | UnknownName | CircularImitation {
   claim succeeds == is_valid_table(rules, imitations)
   claim if succeeds {
-    every imitation in imitations {
-      result.ranks(imitation.kind, imitation.name, imitation.imitates)
-    }
-  }
-
-  // It ranks no pair that the imitations leave open.
-  claim if succeeds {
-    every kind: Kind {
-      every other: Ranking {
-        if other.honors(kind, imitations) { result.section(kind).ranking.is_part_of(other) }
-      }
-    }
-  }
-
-  claim if succeeds {
     identical(result.rules, rules)
       and identical(result.imitations, imitations)
       and result.harmless_tokens.is_empty()
@@ -137,14 +123,17 @@ fn parse_harmless(token: Str) -> Pattern {
 // Names the best-supported client, engine and platform in a user-agent string. Set `plus_is_space`
 // if it's from a log that writes each space as "+", as IIS does.
 pub fn Table.identify(self, text: Str, plus_is_space: Bool = false) -> Report {
+  // This is the promise, and only one report meets it.
   claim every kind: Kind {
     ask(@rules, kind, text, plus_is_space).has_answer(@imitations, result.of(kind))
   }
 
-  claim every kind: Kind { is_ranked_by(result.of(kind), @section(kind).ranking) }
+  claim identical(result.unexplained, unexplained_in(@rules, @harmless_tokens, text, plus_is_space))
+
+  // These rule out two harms, without relying on how meaning.stet defines the answer.
+  claim every kind: Kind { names_some_if_any_matched(result.of(kind)) }
   claim every kind: Kind { has_real_evidence(result.of(kind), text) }
   claim every token in result.unexplained { token.is_in(text) }
-  claim identical(result.unexplained, unexplained_in(@rules, @harmless_tokens, text, plus_is_space))
 
   index = TokenIndex(tokens_in(text, plus_is_space))
   client = @clients.find(index)
@@ -210,7 +199,7 @@ fn Section.find(self, index: TokenIndex) -> Finding {
   spec question = @rule_set.question(index.tokens)
 
   claim question.has_answer(@imitations, result)
-  claim is_ranked_by(result, @ranking)
+  claim names_some_if_any_matched(result)
   claim every identity in matches_in(result) {
     every token in identity.evidence {
       any original in index.tokens { identical(token, original) }
@@ -245,27 +234,12 @@ spec fn Section.is_built_from(self, kind: Kind, rules: [Rule], imitations: [Imit
     and identical(@imitations, imitations)
 }
 
-spec fn Table.section(self, kind: Kind) -> Section {
-  match kind {
-    :client => @clients
-    :engine => @engines
-    :platform => @platforms
-  }
-}
-
-pub spec fn Table.ranks(self, kind: Kind, winner: Str, loser: Str) -> Bool {
-  @section(kind).ranking.outranks(winner, loser)
-}
-
 pub spec fn matches_in(finding: Finding) -> [Identity] {
   finding.best + finding.set_aside.map(entry => entry.identity)
 }
 
-spec fn is_ranked_by(finding: Finding, ranking: Ranking) -> Bool {
-  matches = matches_in(finding)
-  (finding.best.size == 0) == (matches.size == 0)
-    and (every identity in finding.best { not findings.loses(identity, matches, ranking) })
-    and every entry in finding.set_aside { findings.loses(entry.identity, matches, ranking) }
+spec fn names_some_if_any_matched(finding: Finding) -> Bool {
+  (finding.best.size == 0) == (matches_in(finding).size == 0)
 }
 
 spec fn has_real_evidence(finding: Finding, text: Str) -> Bool {
