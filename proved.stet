@@ -1,4 +1,5 @@
 // Laws about building a table and then using it. This file is only here for its proofs.
+import ./src/findings { matches_in }
 import ./src/logs { has_spaces_for_plus_signs }
 import ./src/meaning {
   Question, are_valid_patterns, ask, counts_as_product, has_identity, is_harmless, is_hit,
@@ -13,9 +14,9 @@ import ./src/proofs/spacing {
 }
 import ./src/ranking { Imitation, is_imitated }
 import ./src/rules { Kind, Rule }
-import ./src/tables { Report, Table, matches_in }
+import ./src/tables { Report, Table }
 import ./src/unexplained {
-  evidence_is_relied_on, has_evidence_at, has_token_at, listed_is_unexplained, parsed_offsets_rise,
+  evidence_is_all_shown, has_evidence_at, has_token_at, listed_is_unexplained,
 }
 
 // The whole answer follows from the caller's own table and string. It's none if the table is
@@ -181,20 +182,13 @@ pub fn no_product_goes_unnoticed(
   }
 
   report = Table(rules, imitations).with_harmless(harmless).identify(text, plus_is_space)
-  proof parsed_offsets_rise(text, plus_is_space)
-  proof evidence_is_relied_on(
-    ask(rules, :client, text, plus_is_space),
+  proof evidence_is_all_shown(
+    rules,
     imitations,
+    text,
+    plus_is_space,
     report.of(:client),
-  )
-  proof evidence_is_relied_on(
-    ask(rules, :engine, text, plus_is_space),
-    imitations,
     report.of(:engine),
-  )
-  proof evidence_is_relied_on(
-    ask(rules, :platform, text, plus_is_space),
-    imitations,
     report.of(:platform),
   )
   prove every at, token in tokens {

@@ -57,6 +57,10 @@ pub fn decide(take matches: List<Identity>, ranking: Ranking) -> Finding {
   Finding { best, set_aside }
 }
 
+pub spec fn matches_in(finding: Finding) -> [Identity] {
+  finding.best + finding.set_aside.map(entry => entry.identity)
+}
+
 pub spec fn loses(identity: Identity, matches: [Identity], ranking: Ranking) -> Bool {
   any other in matches { ranking.outranks(other.name, identity.name) }
 }

@@ -1,18 +1,16 @@
 // The caller's table, and the answer that it gives for a string.
-import ./findings { Finding }
+import ./findings { Finding, matches_in }
 import ./logs
 import ./matching { RuleSet }
 import ./meaning {
-  are_valid_patterns, ask, has_identity, has_rules_for, imitates, is_evidence, is_harmless,
-  is_sorted_by_name, is_valid_pattern, is_valid_table, shared, tokens_read, unexplained_in,
+  are_valid_patterns, ask, has_identity, has_rules_for, imitates, is_sorted_by_name,
+  is_valid_pattern, is_valid_table, shared, tokens_read, unexplained_in,
 }
 import ./patterns { Pattern, SharedToken, TokenFlaw, TokenIndex }
 import ./ranking { CircularImitation, Imitation, Ranking }
 import ./rules { BadRule, Identity, Kind, Rule }
 import ./syntax
-import ./unexplained {
-  Explained, evidence_is_relied_on, leftovers_are_unexplained, parsed_offsets_rise,
-}
+import ./unexplained { evidence_is_all_shown, find_unexplained, sources_of }
 
 // Rules and imitations that have been checked and indexed. Build one, and use it for every string.
 pub type Table {
@@ -24,8 +22,7 @@ pub type Table {
   imitations: ProofOnly<List<Imitation>>,
   harmless_tokens: ProofOnly<List<Text>>,
 }
-  claim @harmless.size == @harmless_tokens.size
-    and every at, pattern in @harmless { pattern.source == @harmless_tokens[at] }
+  claim identical(sources_of(@harmless), @harmless_tokens)
   claim @clients.is_built_from(:client, @rules, @imitations)
   claim @engines.is_built_from(:engine, @rules, @imitations)
   claim @platforms.is_built_from(:platform, @rules, @imitations)
@@ -140,30 +137,9 @@ pub fn Table.identify(self, text: Str, plus_is_space: Bool = false) -> Report {
   engine = @engines.find(index)
   platform = @platforms.find(index)
 
-  proof parsed_offsets_rise(text, plus_is_space)
-  proof evidence_is_relied_on(ask(@rules, :client, text, plus_is_space), @imitations, client)
-  proof evidence_is_relied_on(ask(@rules, :engine, text, plus_is_space), @imitations, engine)
-  proof evidence_is_relied_on(ask(@rules, :platform, text, plus_is_space), @imitations, platform)
-
-  var explained = Explained(text)
-  explained.add_matches(client)
-  explained.add_matches(engine)
-  explained.add_matches(platform)
-  for done, pattern in @harmless {
-    invariant explained.marks.size == text.size
-    invariant every at, token in index.tokens {
-      explained.marks[token.start]
-        == (is_evidence(@rules, index.tokens, at)
-          or is_harmless(@harmless_tokens[..done], index.tokens, at))
-    }
-
-    explained.add_harmless(pattern, index)
-  }
-
-  proof leftovers_are_unexplained(
-    explained, @rules, @harmless_tokens, index.tokens, index.tokens.size,
-  )
-  Report { client, engine, platform, unexplained: explained.other_products(index.tokens) }
+  proof evidence_is_all_shown(@rules, @imitations, text, plus_is_space, client, engine, platform)
+  unexplained = find_unexplained(text, index, client, engine, platform, @harmless, @rules)
+  Report { client, engine, platform, unexplained }
 }
 
 // The comments are freed before the tokens are indexed.
@@ -232,10 +208,6 @@ spec fn Section.is_built_from(self, kind: Kind, rules: [Rule], imitations: [Imit
   @rule_set.kind == kind
     and identical(@rule_set.rules, rules)
     and identical(@imitations, imitations)
-}
-
-pub spec fn matches_in(finding: Finding) -> [Identity] {
-  finding.best + finding.set_aside.map(entry => entry.identity)
 }
 
 spec fn names_some_if_any_matched(finding: Finding) -> Bool {

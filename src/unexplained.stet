@@ -1,25 +1,62 @@
 // Finds the products that the table doesn't account for.
 part proofs/unexplained
 
-import ./findings { Finding }
+import ./findings { Finding, matches_in }
 import ./meaning {
-  Question, counts_as_product, covers, has_identity, is_unexplained, relies_on, rule_matches,
-  tokens_read, unexplained_before,
+  Question, ask, counts_as_product, covers, has_identity, is_evidence, is_harmless, is_unexplained,
+  relies_on, rule_matches, tokens_read, unexplained_before,
 }
 import ./patterns { Pattern, SharedToken, TokenIndex }
 import ./ranking { Imitation }
 import ./rules { Identity, Rule }
 import ./syntax { Token }
-import ./tables { matches_in }
+
+// Returns the products that are neither evidence in one of the findings nor harmless, in order.
+pub fn find_unexplained(
+  text: Str,
+  index: TokenIndex,
+  client: Finding,
+  engine: Finding,
+  platform: Finding,
+  harmless: [Pattern],
+  rules: ProofOnly<List<Rule>>,
+) -> List<SharedToken> {
+  spec tokens = index.tokens
+
+  proved require offsets_rise(tokens) and every token in tokens { token.start < text.size }
+  proved require every identity in matches_in(client) + matches_in(engine) + matches_in(platform) {
+    every token in identity.evidence { token.start < text.size }
+  }
+
+  proved require shows_all_evidence(client, engine, platform, rules, tokens)
+  claim identical(result, unexplained_before(rules, sources_of(harmless), tokens, tokens.size))
+
+  var explained = Explained(text)
+  explained.add_matches(client)
+  explained.add_matches(engine)
+  explained.add_matches(platform)
+  for done, pattern in harmless {
+    invariant explained.marks.size == text.size
+    invariant every at, token in tokens {
+      explained.marks[token.start]
+        == (is_evidence(rules, tokens, at) or is_harmless(sources_of(harmless)[..done], tokens, at))
+    }
+
+    explained.add_harmless(pattern, index)
+  }
+
+  proof leftovers_are_unexplained(explained, rules, sources_of(harmless), tokens, tokens.size)
+  explained.other_products(index.tokens)
+}
 
 // For each offset in a string, whether a token that's accounted for begins there. A Set would take
 // a third longer on a string that's all evidence.
-pub type Explained { pub readonly marks: List<Bool> }
+type Explained { marks: List<Bool> }
 
-pub fn Explained.new(text: Str) -> Explained { Explained { marks: List.filled(text.size, false) } }
+fn Explained.new(text: Str) -> Explained { Explained { marks: List.filled(text.size, false) } }
 
 // A match explains its evidence, whether it's named or set aside.
-pub fn Explained.add_matches(edit self, finding: Finding) {
+fn Explained.add_matches(edit self, finding: Finding) {
   proved require every identity in matches_in(finding) { @has_room_for(identity.evidence) }
   claim @marks.size == (old @marks).size
   claim every offset in 0..@marks.size {
@@ -59,7 +96,7 @@ fn Explained.add_evidence(edit self, identity: Identity) {
   for token in identity.evidence { @marks[token.start] = true }
 }
 
-pub fn Explained.add_harmless(edit self, pattern: Pattern, index: TokenIndex) {
+fn Explained.add_harmless(edit self, pattern: Pattern, index: TokenIndex) {
   proved require @has_room_for(index.tokens)
   proved require offsets_rise(index.tokens)
   claim @marks.size == (old @marks).size
@@ -87,7 +124,7 @@ pub fn Explained.add_harmless(edit self, pattern: Pattern, index: TokenIndex) {
   }
 }
 
-pub fn Explained.other_products(self, tokens: [SharedToken]) -> List<SharedToken> {
+fn Explained.other_products(self, tokens: [SharedToken]) -> List<SharedToken> {
   proved require @has_room_for(tokens)
   claim identical(result, tokens.filter(token => @leaves(token)))
 

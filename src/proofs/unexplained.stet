@@ -2,7 +2,7 @@
 // a token by its offset, and meaning.stet by its position among the tokens.
 part of unexplained
 
-pub spec fn Explained.has_room_for(self, tokens: [SharedToken]) -> Bool {
+spec fn Explained.has_room_for(self, tokens: [SharedToken]) -> Bool {
   every token in tokens { token.start < @marks.size }
 }
 
@@ -20,12 +20,53 @@ pub spec fn offsets_rise(tokens: [SharedToken]) -> Bool {
   }
 }
 
-pub proof fn parsed_offsets_rise(text: Str, plus_is_space: Bool) {
+pub spec fn sources_of(patterns: [Pattern]) -> [Text] { patterns.map(pattern => pattern.source) }
+
+// The findings' evidence is just the tokens that the matching rules rely on.
+pub spec fn shows_all_evidence(
+  client: Finding,
+  engine: Finding,
+  platform: Finding,
+  rules: [Rule],
+  tokens: [SharedToken],
+) -> Bool {
+  every at, token in tokens {
+    is_evidence(rules, tokens, at)
+      == (has_evidence_at(client, token.start)
+        or has_evidence_at(engine, token.start)
+        or has_evidence_at(platform, token.start))
+  }
+}
+
+pub proof fn evidence_is_all_shown(
+  rules: [Rule],
+  imitations: [Imitation],
+  text: Str,
+  plus_is_space: Bool,
+  client: Finding,
+  engine: Finding,
+  platform: Finding,
+) {
+  spec tokens = tokens_read(text, plus_is_space)
+
+  require ask(rules, :client, text, plus_is_space).has_answer(imitations, client)
+  require ask(rules, :engine, text, plus_is_space).has_answer(imitations, engine)
+  require ask(rules, :platform, text, plus_is_space).has_answer(imitations, platform)
+
+  claim offsets_rise(tokens) and shows_all_evidence(client, engine, platform, rules, tokens)
+
+  parsed_offsets_rise(text, plus_is_space)
+  evidence_is_relied_on(ask(rules, :client, text, plus_is_space), imitations, client)
+  evidence_is_relied_on(ask(rules, :engine, text, plus_is_space), imitations, engine)
+  evidence_is_relied_on(ask(rules, :platform, text, plus_is_space), imitations, platform)
+}
+
+proof fn parsed_offsets_rise(text: Str, plus_is_space: Bool) {
   claim offsets_rise(tokens_read(text, plus_is_space))
 }
 
 // A finding's evidence is just the tokens that the matching rules of its kind rely on.
-pub proof fn evidence_is_relied_on(question: Question, imitations: [Imitation], finding: Finding) {
+proof fn evidence_is_relied_on(question: Question, imitations: [Imitation], finding: Finding) {
   spec tokens = question.tokens
 
   require offsets_rise(tokens), question.has_answer(imitations, finding)
@@ -66,11 +107,11 @@ proof fn used_is_supported(question: Question, name: Str, at: Int, end: Int) {
   if end > 0 { used_is_supported(question, name, at, end - 1) }
 }
 
-pub spec fn Explained.leaves(self, token: Token) -> Bool {
+spec fn Explained.leaves(self, token: Token) -> Bool {
   counts_as_product(token) and token.start < @marks.size and not @marks[token.start]
 }
 
-pub proof fn leftovers_are_unexplained(
+proof fn leftovers_are_unexplained(
   explained: Explained,
   rules: [Rule],
   harmless: [Text],
