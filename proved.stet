@@ -1,4 +1,4 @@
-// Laws about building a table and then using it. This file is only here for its proofs.
+// The package's laws, about tables and then about versions. This file is only here for its proofs.
 import ./src/findings { matches_in }
 import ./src/logs { has_spaces_for_plus_signs }
 import ./src/meaning {
@@ -17,6 +17,10 @@ import ./src/rules { Kind, Rule }
 import ./src/tables { Report, Table }
 import ./src/unexplained {
   evidence_is_all_shown, has_evidence_at, has_token_at, listed_is_unexplained,
+}
+import ./src/version {
+  Version, earlier_suffix_is_listed, first_word, has_suffix, is_listed, is_number_at, prefix_size,
+  smaller_number_precedes, value,
 }
 
 // The whole answer follows from the caller's own table and string. It's none if the table is
@@ -362,4 +366,32 @@ pub fn order_never_matters(
       reordered_rules, reordered_imitations, reordered_harmless, text, plus_is_space,
     ),
   )
+}
+
+// If two versions are written alike up to a number, the smaller number comes first, however long
+// the numbers are and whatever follows them.
+pub proof fn numbers_compare_by_value(a: Text, b: Text, start: Int, a_end: Int, b_end: Int) {
+  require is_number_at(a.bytes, start, a_end), is_number_at(b.bytes, start, b_end)
+  require a.bytes[..start] == b.bytes[..start]
+  require value(a.bytes[start..a_end]) < value(b.bytes[start..b_end])
+  claim Version(a).is_before(Version(b))
+
+  smaller_number_precedes(a.bytes, a_end, b.bytes, b_end, start, prefix_size(a.bytes), [])
+}
+
+// A suffix only makes a version earlier if its first word is one that README.md lists. Otherwise a
+// caller who turns away old clients would turn away current ones too.
+pub proof fn only_a_listed_suffix_is_earlier(base: Text, whole: Text) {
+  require has_suffix(whole.bytes, base.bytes)
+  claim if Version(whole).is_before(Version(base)) { is_listed(first_word(whole.bytes, base.size)) }
+
+  earlier_suffix_is_listed(whole.bytes, base.bytes, prefix_size(base.bytes), [])
+}
+
+// Versions fall into one order, so a range or a highest version always means something.
+pub proof fn order_is_total(a: Version, b: Version, c: Version) {
+  claim (a == b) == (not a.is_before(b) and not b.is_before(a))
+  claim not (a.is_before(b) and b.is_before(a))
+  claim if a.is_before(c) { a.is_before(b) or b.is_before(c) }
+  claim a.is_at_least(b) == (a == b or b.is_before(a))
 }

@@ -1,4 +1,6 @@
 // Divides the matches of one kind into the best-supported ones and those that are set aside.
+part proofs/findings
+
 import ./meaning { has_identity, is_ascending, is_sorted_by_name }
 import ./ranking { Ranking }
 import ./rules { Identity }
@@ -55,25 +57,4 @@ pub fn decide(take matches: List<Identity>, ranking: Ranking) -> Finding {
   }
 
   Finding { best, set_aside }
-}
-
-pub spec fn matches_in(finding: Finding) -> [Identity] {
-  finding.best + finding.set_aside.map(entry => entry.identity)
-}
-
-pub spec fn loses(identity: Identity, matches: [Identity], ranking: Ranking) -> Bool {
-  any other in matches { ranking.outranks(other.name, identity.name) }
-}
-
-spec fn SetAside.is_explained(self, matches: [Identity], ranking: Ranking) -> Bool {
-  every name: Text {
-    @imitated_by.has(name)
-      == (has_identity(matches, name) and ranking.outranks(name, @identity.name))
-  }
-}
-
-proof fn one_is_unbeaten(matches: [Identity], ranking: Ranking) {
-  claim matches.size == 0 or any identity in matches { not loses(identity, matches, ranking) }
-
-  if matches.size > 1 { one_is_unbeaten(matches[..matches.size - 1], ranking) }
 }

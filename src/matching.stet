@@ -25,10 +25,6 @@ pub type RuleSet {
     if rule.kind == @kind { holds(@by_first_name, @starred, rule) }
   }
 
-pub spec fn RuleSet.question(self, tokens: [SharedToken]) -> Question {
-  Question { rules: @rules, kind: @kind, tokens }
-}
-
 pub fn RuleSet.new(kind: Kind, rules: [Rule]) -> RuleSet fails BadRule {
   claim succeeds == every rule in rules {
     if rule.kind == kind { is_valid_rule(rule) }

@@ -1,4 +1,6 @@
 // Finds the tokens that a rule asks for.
+part proofs/patterns
+
 import ./meaning {
   has_valid_stars, is_valid_pattern, name_fits, occurs, occurs_at, shared, tokens_of,
 }
@@ -14,10 +16,6 @@ pub type TokenIndex {
   pub readonly positions: Map<Text, List<Size>>,  // The key is a token's name in lower case.
 }
   claim every at, token in @tokens { is_filed(@positions, token.name.lower_ascii(), at) }
-
-spec fn is_filed(positions: Map<Text, List<Size>>, name: Str, at: Int) -> Bool {
-  positions.get(name) is some(list) and any position in list { position == at }
-}
 
 pub fn TokenIndex.new(take tokens: List<Token>) -> TokenIndex {
   claim identical(result.tokens, shared(old tokens))

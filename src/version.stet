@@ -11,8 +11,6 @@ pub type Version { spelling: Text, key: List<u8>, parts: ProofOnly<List<Part>> }
   claim pieces_of(@parts) == pieces_in(@spelling.bytes)
   claim @key == key_of(@parts)
 
-pub spec fn Version.written(self) -> [u8] { @spelling.bytes }
-
 Version is Equal {
   fn equals(self, other: Version) -> Bool { @key == other.key }
 }
@@ -59,34 +57,6 @@ pub fn Version.is_before(self, other: Version) -> Bool {
 }
 
 pub fn Version.is_at_least(self, other: Version) -> Bool { not @is_before(other) }
-
-// If two versions are written alike up to a number, the smaller number comes first, however long
-// the numbers are and whatever follows them.
-pub proof fn numbers_compare_by_value(a: Text, b: Text, start: Int, a_end: Int, b_end: Int) {
-  require is_number_at(a.bytes, start, a_end), is_number_at(b.bytes, start, b_end)
-  require a.bytes[..start] == b.bytes[..start]
-  require value(a.bytes[start..a_end]) < value(b.bytes[start..b_end])
-  claim Version(a).is_before(Version(b))
-
-  smaller_number_precedes(a.bytes, a_end, b.bytes, b_end, start, prefix_size(a.bytes), [])
-}
-
-// A suffix only makes a version earlier if its first word is one that README.md lists. Otherwise a
-// caller who turns away old clients would turn away current ones too.
-pub proof fn only_a_listed_suffix_is_earlier(base: Text, whole: Text) {
-  require has_suffix(whole.bytes, base.bytes)
-  claim if Version(whole).is_before(Version(base)) { is_listed(first_word(whole.bytes, base.size)) }
-
-  earlier_suffix_is_listed(whole.bytes, base.bytes, prefix_size(base.bytes), [])
-}
-
-// Versions fall into one order, so a range or a highest version always means something.
-pub proof fn order_is_total(a: Version, b: Version, c: Version) {
-  claim (a == b) == (not a.is_before(b) and not b.is_before(a))
-  claim not (a.is_before(b) and b.is_before(a))
-  claim if a.is_before(c) { a.is_before(b) or b.is_before(c) }
-  claim a.is_at_least(b) == (a == b or b.is_before(a))
-}
 
 // Each run of digits is a number, each run of letters is a word, and punctuation only separates.
 fn parts_of(bytes: [u8], from: Size) -> List<Part> {
@@ -186,37 +156,4 @@ fn sort_key(parts: [Part]) -> List<u8> {
 
   key.push(end_mark)
   key
-}
-
-spec fn value(digits: [u8]) -> Int { value_of_digits(digits, 10) }
-
-spec fn are_digits(bytes: [u8]) -> Bool {
-  every byte in bytes { '0' <= byte <= '9' }
-}
-
-proof fn leading_zeros_add_nothing(digits: [u8], zeros: Int) {
-  require 0 <= zeros <= digits.size, every i in 0..zeros { digits[i] == '0' }
-  claim value(digits[zeros..]) == value(digits)
-
-  last = digits.size - 1
-  if last >= 0 { leading_zeros_add_nothing(digits[..last], min(zeros, last)) }
-}
-
-proof fn digits_sort_by_value(a: [u8], b: [u8]) {
-  require are_digits(a), a.size == 0 or a[0] != '0'
-  require are_digits(b), b.size == 0 or b[0] != '0'
-  claim (value(a) == value(b)) == (a == b)
-  claim (value(a) < value(b)) == if a.size == b.size { a.less(b) } else { a.size < b.size }
-  decreases a.size + b.size
-
-  if a.size + b.size == 0 { return }
-  digits_sort_by_value(a[..max(a.size - 1, 0)], b[..max(b.size - 1, 0)])
-  if a.size == b.size { last_byte_breaks_a_tie(a, b, a.size - 1) }
-}
-
-proof fn last_byte_breaks_a_tie(a: [u8], b: [u8], last: Int) {
-  require last >= 0, a.size == last + 1, b.size == last + 1
-  claim a.less(b) == (a[..last].less(b[..last]) or a[..last] == b[..last] and a[last] < b[last])
-
-  if last > 0 { last_byte_breaks_a_tie(a[1..], b[1..], last - 1) }
 }

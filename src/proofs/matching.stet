@@ -1,6 +1,10 @@
 // The terms and lemmas that show that matching.stet does what meaning.stet says.
 part of matching
 
+pub spec fn RuleSet.question(self, tokens: [SharedToken]) -> Question {
+  Question { rules: @rules, kind: @kind, tokens }
+}
+
 // Each one comes from a rule of this kind, and is filed under its token's first name.
 spec fn holds_only(by_first_name: Map<Text, List<CheckedRule>>, kind: Kind, rules: [Rule]) -> Bool {
   every first_name, filed in by_first_name {

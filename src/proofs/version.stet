@@ -1,6 +1,8 @@
 // What a version's text means, and the lemmas that show that version.stet follows it.
 part of version
 
+pub spec fn Version.written(self) -> [u8] { @spelling.bytes }
+
 spec type Piece = word([u8]) | number(Int)
 spec type ByteClass = digit | letter | other
 
@@ -9,9 +11,15 @@ spec fn class_of(byte: u8) -> ByteClass {
   if 'a' <= byte <= 'z' or 'A' <= byte <= 'Z' or byte > 127 { :letter } else { :other }
 }
 
+pub spec fn value(digits: [u8]) -> Int { value_of_digits(digits, 10) }
+
+spec fn are_digits(bytes: [u8]) -> Bool {
+  every byte in bytes { '0' <= byte <= '9' }
+}
+
 spec fn pieces_in(text: [u8]) -> [Piece] { read_on(text, prefix_size(text), []) }
 
-spec fn prefix_size(text: [u8]) -> Int {
+pub spec fn prefix_size(text: [u8]) -> Int {
   if text.size > 1 and (text[0] == 'v' or text[0] == 'V') and class_of(text[1]) is :digit {
     1
   } else {
@@ -123,6 +131,33 @@ pub spec fn is_listed(word: [u8]) -> Bool {
     or word == "snapshot".bytes
 }
 
+proof fn leading_zeros_add_nothing(digits: [u8], zeros: Int) {
+  require 0 <= zeros <= digits.size, every i in 0..zeros { digits[i] == '0' }
+  claim value(digits[zeros..]) == value(digits)
+
+  last = digits.size - 1
+  if last >= 0 { leading_zeros_add_nothing(digits[..last], min(zeros, last)) }
+}
+
+proof fn digits_sort_by_value(a: [u8], b: [u8]) {
+  require are_digits(a), a.size == 0 or a[0] != '0'
+  require are_digits(b), b.size == 0 or b[0] != '0'
+  claim (value(a) == value(b)) == (a == b)
+  claim (value(a) < value(b)) == if a.size == b.size { a.less(b) } else { a.size < b.size }
+  decreases a.size + b.size
+
+  if a.size + b.size == 0 { return }
+  digits_sort_by_value(a[..max(a.size - 1, 0)], b[..max(b.size - 1, 0)])
+  if a.size == b.size { last_byte_breaks_a_tie(a, b, a.size - 1) }
+}
+
+proof fn last_byte_breaks_a_tie(a: [u8], b: [u8], last: Int) {
+  require last >= 0, a.size == last + 1, b.size == last + 1
+  claim a.less(b) == (a[..last].less(b[..last]) or a[..last] == b[..last] and a[last] < b[last])
+
+  if last > 0 { last_byte_breaks_a_tie(a[1..], b[1..], last - 1) }
+}
+
 proof fn pieces_tell_parts_apart(a: Part, b: Part) {
   claim (piece_of(a) == piece_of(b)) == (a == b)
 
@@ -219,7 +254,7 @@ proof fn what_is_read_stays(text: [u8], at: Int, done: [Piece]) {
   what_is_read_stays(text, run_end(text, at), next)
 }
 
-proof fn smaller_number_precedes(
+pub proof fn smaller_number_precedes(
   a: [u8],
   a_end: Int,
   b: [u8],
@@ -283,7 +318,7 @@ proof fn only_the_first_word_comes_next(text: [u8], at: Int, done: [Piece]) {
   only_the_first_word_comes_next(text, run_end(text, at), next)
 }
 
-proof fn earlier_suffix_is_listed(whole: [u8], base: [u8], at: Int, done: [Piece]) {
+pub proof fn earlier_suffix_is_listed(whole: [u8], base: [u8], at: Int, done: [Piece]) {
   require has_suffix(whole, base), 0 <= at <= base.size
   claim if precedes(read_on(whole, at, done), read_on(base, at, done)) {
     is_listed(first_word(whole, base.size))
