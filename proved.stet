@@ -1,4 +1,5 @@
 // The package's laws, about tables and then about versions. This file is only here for its proofs.
+// The lemmas that only these laws need are in src/proofs/laws.
 import ./src/findings { matches_in }
 import ./src/logs { has_spaces_for_plus_signs }
 import ./src/meaning {
@@ -6,11 +7,12 @@ import ./src/meaning {
   is_unexplained, is_valid_table, name_fits, occurs, tokens_of, tokens_read, unexplained_before,
   unexplained_in, written_version,
 }
-import ./src/proofs/order {
-  answer_ignores_order, have_same_items, unexplained_ignores_order, validity_ignores_order,
-}
-import ./src/proofs/spacing {
+import ./src/proofs/laws/own_token_matches { a_name_fits_itself }
+import ./src/proofs/laws/same_answer_from_a_log {
   answer_ignores_text, findings_read_alike, read_alike, tokens_read_alike, unexplained_ignores_text,
+}
+import ./src/proofs/laws/same_answer_in_any_order {
+  answer_ignores_order, have_same_items, unexplained_ignores_order, validity_ignores_order,
 }
 import ./src/ranking { Imitation, is_imitated }
 import ./src/rules { Kind, Rule }
@@ -153,14 +155,6 @@ pub fn a_rule_matches_its_own_token(rules: [Rule], imitations: [Imitation], rule
   }
 
   Table(rules, imitations).identify(rule.token)
-}
-
-proof fn a_name_fits_itself(name: [u8]) {
-  claim name_fits(name, name)
-
-  start = if name.first() == '*' { 1 } else { 0 }
-  end = if name.size > start and name.last() == '*' { name.size - 1 } else { name.size }
-  prove appears_at(name, name[start..end], start)
 }
 
 // A product is listed exactly when it isn't harmless, and the report doesn't show it as evidence.

@@ -1,4 +1,4 @@
-// Shows that a string from a log is read as the string with spaces is.
+// Shows that logs.stet changes only a string's plus signs, so that every token keeps its offset.
 part of logs
 
 pub spec fn has_spaces_for_plus_signs(spaced: [u8], logged: [u8]) -> Bool {

@@ -11,7 +11,7 @@ import /src/ranking { Imitation }
 import /src/rules { Identity, Rule }
 import /src/syntax { Token }
 import /src/version { Version }
-import ./order { names_agree }
+import ./same_answer_in_any_order { names_agree }
 
 // The tokens differ at most in their text.
 pub spec fn read_alike(a: [SharedToken], b: [SharedToken]) -> Bool {
