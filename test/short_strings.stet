@@ -2,6 +2,7 @@
 // many clients. It's a script because a test's build charges 4 KB for the first Frozen value alone.
 import clientid { Imitation, Rule, Table }
 import tasks
+import /tests/memory_limit { memory_allowed }
 
 type Shape = unranked | one_wins | one_loses | chain
 
@@ -21,17 +22,10 @@ fn table_of(count: Size, shape: Shape) -> Table {
   Table(List.filled_by(count, i => Rule { kind: :client, name: "c{i}", token: "a" }), imitations)
 }
 
-fn memory_allowed(known: Table, text: Str) -> Int {
-  finding = known.identify(text).client
-  matches = (finding.best + finding.set_aside.map(entry => entry.identity)).map(one => one.name)
-  names = matches + finding.set_aside.flat_map(entry => entry.imitated_by)
-  4096 + text.size * (250 + 10 * matches.size) + names.sum(name => 400 + name.size)
-}
-
 fn check(count: Size, shape: Shape, texts: [Text]) {
   known = table_of(count, shape)
   for text in texts {
-    limits = tasks.Limits { memory: memory_allowed(known, text) }
+    limits = tasks.Limits { memory: memory_allowed(text, known.identify(text).client) }
     _ = tasks.isolated(
       limits: limits,
       () => known.identify(text).client.best.size,

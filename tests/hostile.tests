@@ -1,6 +1,8 @@
-// A stranger writes the string, so these limit what it can cost with a large table.
+// A stranger writes the string, so these limit what it can cost with a large table. They're
+// stricter than README.md about memory, and allow neither its 4 KB nor its share for names.
 import clientid { Rule, Table }
 import tasks
+import ./memory_limit { memory_for_size_alone }
 
 // A table of `count` clients that are like `rule`. Each also needs a token of its own.
 fn apps(count: Size, rule: Rule) -> Table {
@@ -29,9 +31,6 @@ test "a header of 8 KB that claims to be a hundred of Chrome's imitators fits in
   expect count_clients(apps(100, client("Chrome")), text, tasks.Limits { memory: 8 << 20 }) == 100
 }
 
-// README.md's limit on memory.
-fn memory_allowed(text: Str, matches: Int) -> Int { text.size * (250 + 10 * matches) }
-
 test "whatever a string repeats, its memory is within the limit" {
   rule = each(
     client("c"),
@@ -47,7 +46,7 @@ test "whatever a string repeats, its memory is within the limit" {
 
   // The lists have just doubled at this size, so they're at their emptiest.
   text = app_tokens(count) + "c c/1" + filler.repeat(514)
-  limits = tasks.Limits { memory: memory_allowed(text, count) }
+  limits = tasks.Limits { memory: memory_for_size_alone(text, count) }
   expect count_clients(apps(count, rule), text, limits) == count
 }
 
@@ -55,7 +54,7 @@ test "a string from a log is within the same limit on memory" {
   pieces = ["c", "1", "+", "/", "("]
   count = each(1, 30)
   text = app_tokens(count) + "c+c/1" + (each(pieces) + each(pieces)).repeat(514)
-  limits = tasks.Limits { memory: memory_allowed(text, count) }
+  limits = tasks.Limits { memory: memory_for_size_alone(text, count) }
   expect count_clients(apps(count, client("*c*")), text, limits, plus_is_space: true) == count
 }
 
@@ -83,7 +82,7 @@ test "a rule that needs a word which isn't there spends no time on the words tha
 test "a string of nothing but harmless tokens or unexplained products is within the memory limit" {
   known = apps(1, client("app0")).with_harmless(["*a*", "a a"])
   text = app_tokens(1) + each("a ", "b ", "a(", "b/(").repeat(514)
-  expect count_clients(known, text, tasks.Limits { memory: memory_allowed(text, 1) }) == 1
+  expect count_clients(known, text, tasks.Limits { memory: memory_for_size_alone(text, 1) }) == 1
 }
 
 test "a star that matches nothing spends no time on a name's repeats" {

@@ -2,15 +2,13 @@
 import clientid { Finding, Imitation, Rule, Table, Version }
 import tasks
 import /demo/browsers
+import ./memory_limit { memory_allowed, memory_without_names }
 
 fn client(name: Str, token: Str) -> Rule { Rule { kind: :client, name, token } }
 
 fn link(name: Str, imitates: Str) -> Imitation { Imitation { kind: :client, name, imitates } }
 
 fn numbered(prefix: Str, count: Size) -> List<Text> { List.filled_by(count, i => "{prefix}{i}") }
-
-// README.md's limit on memory, before the names in the answer are added.
-fn memory_allowed(text: Str, matches: Int) -> Int { 4096 + text.size * (250 + 10 * matches) }
 
 // The test fails if identifying the string takes more memory than this.
 fn clients_within(memory: Int, known: Table, text: Str) -> Finding {
@@ -28,18 +26,19 @@ fn extended_demo(more_browsers: [Text], robots: [Text]) -> Table {
   ).with_harmless(browsers.harmless)
 }
 
+// This test and the next are stricter than README.md, and allow nothing for the answer's names.
 test "a robot takes no memory for the thousands of browsers that it would win over" {
   set_time_limit(120s)
   robots = numbered("Robot", 100)
   known = extended_demo(numbered("Browser", each(1000, 4000)), robots)
 
   text = robots.join(" ")
-  all = clients_within(memory_allowed(text, 100), known, text)
+  all = clients_within(memory_without_names(text, 100), known, text)
   expect all.best.map(identity => identity.name) == robots.sorted()
   expect all.set_aside.is_empty()
 
   googlebot = "Mozilla/5.0 (compatible; Googlebot/2.1; +http://www.google.com/bot.html)"
-  one = clients_within(memory_allowed(googlebot, 2), known, googlebot)
+  one = clients_within(memory_without_names(googlebot, 2), known, googlebot)
   named = one.only() else panic("one client is named")
   expect named.name == "Googlebot" and named.version == Version("2.1")
   expect one.set_aside.map(entry => entry.identity.name) == ["Other robot"]
@@ -55,21 +54,13 @@ test "a version takes no memory for a thousand clients that have other versions"
     }
   })
 
-  found = clients_within(memory_allowed("App/7", 1), Table(rules, []), "App/7")
+  found = clients_within(memory_without_names("App/7", 1), Table(rules, []), "App/7")
   expect found.only()?.name == "App 7" and found.set_aside.is_empty()
-}
-
-// README.md's whole limit on memory, for the string that got this answer.
-fn memory_allowed_for(text: Str, finding: Finding) -> Int {
-  identities = finding.best + finding.set_aside.map(entry => entry.identity)
-  names = identities.map(identity => identity.name)
-    + finding.set_aside.flat_map(entry => entry.imitated_by)
-  memory_allowed(text, identities.size) + names.sum(name => 400 + name.size)
 }
 
 fn expect_within_limit(known: Table, text: Str) {
   finding = known.identify(text).client
-  expect clients_within(memory_allowed_for(text, finding), known, text) == finding
+  expect clients_within(memory_allowed(text, finding), known, text) == finding
 }
 
 // How a rule fares with "App/7 Kit". There's a case for each point at which a rule can drop out.
