@@ -1,7 +1,6 @@
+import /tests/helpers { client }
 import ./matching { RuleSet }
 import ./rules { BadRule }
-
-fn client(name: Str, token: Str) -> Rule { Rule { kind: :client, name, token } }
 
 test "a rule that could never work is refused" {
   good = client("App", "App")

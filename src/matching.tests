@@ -1,3 +1,4 @@
+import /tests/helpers { client }
 import ./syntax
 
 // Writes each client that matches as "name version: evidence".
@@ -7,8 +8,6 @@ fn matched(rules: [Rule], text: Str) -> List<Text> {
     "{identity.name} {version}: {identity.evidence.map(token => token.text).join(", ")}"
   })
 }
-
-fn client(name: Str, token: Str) -> Rule { Rule { kind: :client, name, token } }
 
 test "matches are sorted by name, and are all of one kind" {
   rules = [

@@ -1,24 +1,23 @@
 // Building a table may slow with the square of its imitations, and no faster.
-import clientid { Imitation, Rule, Table }
+import clientid { Rule, Table }
 import random
 import tasks
+import ./helpers { client, link }
 
-fn clients(count: Size) -> List<Rule> {
-  List.filled_by(count, i => Rule { kind: :client, name: "c{i}", token: "c{i}" })
-}
+fn clients(count: Size) -> List<Rule> { List.filled_by(count, i => client("c{i}", "c{i}")) }
 
-fn link(winner: Int, loser: Int) -> Imitation {
-  Imitation { kind: :client, name: "c{winner}", imitates: "c{loser}" }
-}
+// The number of a client, and that of one that it imitates.
+type Pair = (Int, Int)
 
 // Each client imitates the one that's `step` before it.
-fn chain(count: Size, step: Size = 1) -> List<Imitation> {
-  List.filled_by(count - step, i => link(i + step, i))
+fn chain(count: Size, step: Size = 1) -> List<Pair> {
+  List.filled_by(count - step, i => (i + step, i))
 }
 
 // Builds a table, and returns how it ranks its first client and its last. The test fails if that
 // takes longer than `limit`.
-fn ends_within(limit: Duration, count: Size, imitations: [Imitation]) -> Text {
+fn ends_within(limit: Duration, count: Size, pairs: [Pair]) -> Text {
+  imitations = pairs.map(((winner, loser)) => link("c{winner}", "c{loser}"))
   tasks.isolated(limits: tasks.Limits { cpu: :total(limit) }, () => {
     known = Table(clients(count), imitations) catch e { return "{e}" }
     finding = known.identify("c0 c{count - 1}").client
@@ -31,7 +30,7 @@ test "a long chain is quick to build if it's listed twice, and is still refused 
   set_time_limit(120s)
   twice = chain(2000) + chain(2000)
   expect ends_within(5s, 2000, twice) == "c1999 over c0"
-  expect ends_within(5s, 2000, twice + [link(0, 1999)])
+  expect ends_within(5s, 2000, twice + [(0, 1999)])
     == `the client "c0" imitates itself by imitating "c1999"`
 }
 
@@ -43,42 +42,42 @@ test "a long chain is quick to build if it's followed by imitations that it impl
 // Each of these ranks its last client over its first, by many routes.
 type Shape = repeated | shortcuts | braid | bridges
 
-fn imitations_of(shape: Shape, count: Size) -> List<Imitation> {
+fn pairs_of(shape: Shape, count: Size) -> List<Pair> {
   match shape {
-    :repeated => chain(count).flat_map(imitation => List.filled(2, imitation))
+    :repeated => chain(count).flat_map(pair => List.filled(2, pair))
     :shortcuts => chain(count) + chain(count, step: 2)
-    :braid => chain(count, step: 3) + chain(count, step: 2) + [link(1, 0)]
+    :braid => chain(count, step: 3) + chain(count, step: 2) + [(1, 0)]
     :bridges => bridges(count)
   }
 }
 
 // Two hubs already rank the top quarter over the bottom one. Each bridge between the middle
 // quarters ranks them all again, though the others don't imply it.
-fn bridges(count: Size) -> List<Imitation> {
+fn bridges(count: Size) -> List<Pair> {
   (quarter, upper_hub, lower_hub) = (count / 4 - 1, count / 2, count / 2 - 1)
-  var imitations: List<Imitation> = [link(upper_hub, lower_hub)]
+  var pairs: List<Pair> = [(upper_hub, lower_hub)]
   for i in 0..quarter {
-    imitations.extend([link(count - 1 - i, upper_hub), link(upper_hub, upper_hub + 1 + i)])
-    imitations.extend([link(lower_hub - 1 - i, lower_hub), link(lower_hub, i)])
+    pairs.extend([(count - 1 - i, upper_hub), (upper_hub, upper_hub + 1 + i)])
+    pairs.extend([(lower_hub - 1 - i, lower_hub), (lower_hub, i)])
   }
 
-  imitations + List.filled_by(quarter, i => link(upper_hub + 1 + i, lower_hub - 1 - i))
+  pairs + List.filled_by(quarter, i => (upper_hub + 1 + i, lower_hub - 1 - i))
 }
 
 type Order = listed | reversed | shuffled
 
 test "a table of any shape and in any order is built in the square of its imitations" {
   set_time_limit(120s)
-  var imitations = imitations_of(each(Shape.all), 1000)
+  var pairs = pairs_of(each(Shape.all), 1000)
   match each(Order.all) {
     :listed => {}
-    :reversed => imitations.reverse()
+    :reversed => pairs.reverse()
     :shuffled => {
       var rng = random.new(1)
-      rng.shuffle(edit imitations)
+      rng.shuffle(edit pairs)
     }
   }
 
-  limit = 1us * (imitations.size * imitations.size) / 8
-  expect ends_within(limit, 1000, imitations) == "c999 over c0"
+  limit = 1us * (pairs.size * pairs.size) / 8
+  expect ends_within(limit, 1000, pairs) == "c999 over c0"
 }

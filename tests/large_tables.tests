@@ -2,11 +2,8 @@
 import clientid { Finding, Imitation, Rule, Table, Version }
 import tasks
 import /demo/browsers
+import ./helpers { client, link }
 import ./memory_limit { memory_allowed, memory_without_names }
-
-fn client(name: Str, token: Str) -> Rule { Rule { kind: :client, name, token } }
-
-fn link(name: Str, imitates: Str) -> Imitation { Imitation { kind: :client, name, imitates } }
 
 fn numbered(prefix: Str, count: Size) -> List<Text> { List.filled_by(count, i => "{prefix}{i}") }
 

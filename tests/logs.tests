@@ -1,7 +1,6 @@
 // Strings from a log that writes each space as "+".
 import clientid { Report, Rule, Table }
-
-fn client(token: Str) -> Rule { Rule { kind: :client, name: token, token } }
+import ./helpers { client }
 
 fn clients(report: Report) -> List<Text> {
   report.client.best.map(identity => {
@@ -15,18 +14,19 @@ fn unexplained(report: Report) -> List<(Text, Int)> {
 
 test "plus signs and real spaces both continue a phrase" {
   text = each("Zed+Kit/3", "Zed+++Kit/3", "+Zed+ Kit/3+")
-  expect clients(Table([client("Zed Kit")], []).identify(text, plus_is_space: true))
+  expect clients(Table([client("Zed Kit", "Zed Kit")], []).identify(text, plus_is_space: true))
     == ["Zed Kit 3"]
 }
 
 test "another separator still ends a phrase, and nothing else is decoded" {
   text = each("Zed;+Kit/3", "Zed%20Kit/3", "Zed%2BKit/3")
-  known = Table([client("Zed Kit"), client("Zed+Kit")], [])
+  known = Table([client("Zed Kit", "Zed Kit"), client("Zed+Kit", "Zed+Kit")], [])
   expect clients(known.identify(text, plus_is_space: true)).is_empty()
 }
 
 test "exceptions and harmless tokens work in a log's string" {
-  known = Table([Rule { ..client("App"), exceptions: ["Test*"] }], []).with_harmless(["like Gecko"])
+  known = Table([Rule { ..client("App", "App"), exceptions: ["Test*"] }], [])
+    .with_harmless(["like Gecko"])
   expect clients(known.identify("App/1+(a;+Tester)", plus_is_space: true)).is_empty()
 
   report = known.identify("App/1+like+Gecko+Zed/2", plus_is_space: true)
@@ -34,7 +34,7 @@ test "exceptions and harmless tokens work in a log's string" {
 }
 
 test "no plus sign in a log is taken for a real one, and one table serves both kinds of string" {
-  known = Table([client("App"), client("Notepad++")], [])
+  known = Table([client("App", "App"), client("Notepad++", "Notepad++")], [])
   logged = known.identify("App/1.0+build5", plus_is_space: true)
   expect clients(logged) == ["App 1.0"] and unexplained(logged) == [("build5", 8)]
   expect clients(known.identify("Notepad++/8.6", plus_is_space: true)).is_empty()
@@ -45,7 +45,7 @@ test "no plus sign in a log is taken for a real one, and one table serves both k
 }
 
 test "a plus sign in a log ends a version, so a pre-release is taken for its release" {
-  known = Table([Rule { ..client("Kit"), at_least: "2" }], [])
+  known = Table([Rule { ..client("Kit", "Kit"), at_least: "2" }], [])
   expect clients(known.identify("Kit/2+beta")).is_empty()
 
   logged = known.identify("Kit/2+beta", plus_is_space: true)
@@ -53,20 +53,20 @@ test "a plus sign in a log ends a version, so a pre-release is taken for its rel
 }
 
 test "an exception or a harmless token with a plus sign in its name is never found in a log" {
-  known = Table([Rule { ..client("App"), exceptions: ["C++"] }], []).with_harmless(["C++"])
+  known = Table([Rule { ..client("App", "App"), exceptions: ["C++"] }], []).with_harmless(["C++"])
   report = known.identify("App/1+C++", plus_is_space: true)
   expect clients(report) == ["App 1"] and unexplained(report) == [("C", 6)]
 }
 
 test "a log's string with no words names nothing" {
-  known = Table([client("App"), client("+*")], [])
+  known = Table([client("App", "App"), client("+*", "+*")], [])
   report = known.identify(each("+++", ""), plus_is_space: true)
   expect [report.client, report.engine, report.platform].all(finding => finding.best.is_empty())
   expect report.unexplained.is_empty()
 }
 
 test "a token's text is as the log wrote it" {
-  report = Table([client("App")], []).identify("é+App+13+Zéd/+ +2.0+", plus_is_space: true)
+  report = Table([client("App", "App")], []).identify("é+App+13+Zéd/+ +2.0+", plus_is_space: true)
   expect clients(report) == ["App 13"]
   expect report.client.best[0].evidence.map(token => (token.text, token.start)) == [("App+13", 3)]
   expect unexplained(report) == [("é", 0), ("Zéd/+ +2.0", 10)]
