@@ -1,19 +1,38 @@
-import clientid { Kind, Table }
+import clientid { Finding, Report, Table }
+import /tests/helpers { named }
 
-fn summary(text: Str, plus_is_space: Bool = false) -> Text {
-  report = Table(rules, imitations).identify(text, plus_is_space)
-  expect Table(rules.reversed(), imitations.reversed()).identify(text, plus_is_space) == report
+// The demo's answer, which has to be the same if its table is reversed.
+fn identify(text: Str, plus_is_space: Bool = false) -> Report {
+  known = Table(rules, imitations).with_harmless(harmless)
+  reversed = Table(rules.reversed(), imitations.reversed()).with_harmless(harmless.reversed())
+  report = known.identify(text, plus_is_space)
+  expect reversed.identify(text, plus_is_space) == report
+  report
+}
 
-  var kinds = List<Text>()
-  for kind in Kind.all {
-    names = report.of(kind).best.map(identity => {
-      if identity.version is some(version) { "{identity.name} {version}" } else { identity.name }
-    })
+// What a report names of each kind.
+data Named { client: List<Text>, engine: List<Text>, platform: List<Text> }
 
-    kinds.push(names.join(" or "))
+fn all_named(report: Report) -> Named {
+  Named {
+    client: named(report.client),
+    engine: named(report.engine),
+    platform: named(report.platform),
   }
+}
 
-  kinds.join(", ")
+fn set_aside(finding: Finding) -> List<Text> { finding.set_aside.map(entry => entry.identity.name) }
+
+// What a report says of the client. A list that a test leaves out has to be empty.
+data Clients { named: List<Text> = [], set_aside: List<Text> = [], unexplained: List<Text> = [] }
+
+fn clients_in(text: Str) -> Clients {
+  report = identify(text)
+  Clients {
+    named: named(report.client),
+    set_aside: set_aside(report.client),
+    unexplained: report.unexplained.map(token => token.text),
+  }
 }
 
 const webkit = "AppleWebKit/537.36 (KHTML, like Gecko)"
@@ -24,84 +43,111 @@ test "real clients are told from those that they imitate" {
   (text, expected) = each(
     (
       "{windows} {webkit} Chrome/120.0.0.0 Safari/537.36",
-      "Chrome 120.0.0.0, Blink 120.0.0.0, Windows NT 10.0",
+      Named {
+        client: ["Chrome 120.0.0.0"],
+        engine: ["Blink 120.0.0.0"],
+        platform: ["Windows NT 10.0"],
+      },
     ),
     (
       "{windows} {webkit} Chrome/120.0.0.0 Safari/537.36 Edg/120.0.2210.91",
-      "Edge 120.0.2210.91, Blink 120.0.0.0, Windows NT 10.0",
+      Named {
+        client: ["Edge 120.0.2210.91"],
+        engine: ["Blink 120.0.0.0"],
+        platform: ["Windows NT 10.0"],
+      },
     ),
     (
       "{windows} AppleWebKit/534.13 (KHTML, like Gecko) Chrome/9.0.597.98 Safari/534.13",
-      "Chrome 9.0.597.98, WebKit 534.13, Windows NT 10.0",
+      Named {
+        client: ["Chrome 9.0.597.98"],
+        engine: ["WebKit 534.13"],
+        platform: ["Windows NT 10.0"],
+      },
     ),
     (
       "Mozilla/5.0 (Macintosh; Intel Mac OS X 10_15_7) {apple} Version/17.1 Safari/605.1.15",
-      "Safari 17.1, WebKit 605.1.15, macOS 10_15_7",
+      Named { client: ["Safari 17.1"], engine: ["WebKit 605.1.15"], platform: ["macOS 10_15_7"] },
     ),
     (
       "Mozilla/5.0 (iPhone; CPU iPhone OS 17_1 like Mac OS X) {apple} "
         + "CriOS/120.0.6099.119 Mobile/15E148 Safari/604.1",
-      "Chrome 120.0.6099.119, WebKit 605.1.15, iOS 17_1",
+      Named {
+        client: ["Chrome 120.0.6099.119"],
+        engine: ["WebKit 605.1.15"],
+        platform: ["iOS 17_1"],
+      },
     ),
     (
       "Mozilla/5.0 (iPad; CPU OS 12_2 like Mac OS X) {apple} Mobile/15E148",
-      ", WebKit 605.1.15, iOS 12_2",
+      Named { client: [], engine: ["WebKit 605.1.15"], platform: ["iOS 12_2"] },
     ),
     (
       "Mozilla/5.0 (Linux; Android 11; moto g(9) play Build/RPXS31; wv) {webkit} "
         + "Version/4.0 Chrome/119.0 Mobile Safari/537.36 [FB_IAB/FB4A;FBAV/442.0;]",
-      "WebView 119.0, Blink 119.0, Android 11",
+      Named { client: ["WebView 119.0"], engine: ["Blink 119.0"], platform: ["Android 11"] },
     ),
     (
       "Mozilla/5.0 (X11; Ubuntu; Linux x86_64; rv:109.0) Gecko/20100101 Firefox/115.0",
-      "Firefox 115.0, Gecko 109.0, Linux",
+      Named { client: ["Firefox 115.0"], engine: ["Gecko 109.0"], platform: ["Linux"] },
     ),
     (
       "Mozilla/5.0 (Windows NT 6.1; WOW64; Trident/7.0; rv:11.0) like Gecko",
-      "Internet Explorer 11.0, Trident 7.0, Windows NT 6.1",
+      Named {
+        client: ["Internet Explorer 11.0"],
+        engine: ["Trident 7.0"],
+        platform: ["Windows NT 6.1"],
+      },
     ),
     (
       "Mozilla/4.0 (compatible; MSIE 8.0; Windows NT 5.1; Trident/4.0; .NET CLR 2.0.50727)",
-      "Internet Explorer 8.0, Trident 4.0, Windows NT 5.1",
+      Named {
+        client: ["Internet Explorer 8.0"],
+        engine: ["Trident 4.0"],
+        platform: ["Windows NT 5.1"],
+      },
     ),
     (
       "Mozilla/5.0 AppleWebKit/537.36 (KHTML, like Gecko; compatible; Googlebot/2.1; "
         + "+http://example.com/bot.html) Chrome/120.0 Safari/537.36",
-      "Googlebot 2.1, Blink 120.0, ",
+      Named { client: ["Googlebot 2.1"], engine: ["Blink 120.0"], platform: [] },
     ),
-    ("curl/8.5.0-DEV", "curl 8.5.0-DEV, , "),
+    ("curl/8.5.0-DEV", Named { client: ["curl 8.5.0-DEV"], engine: [], platform: [] }),
   )
 
-  expect summary(text) == expected
-  expect summary(text.replace(each("(", ")"), " ")) == expected
-  expect summary(text.replace(" ", "+"), plus_is_space: true) == expected
+  expect all_named(identify(text)) == expected
+  expect all_named(identify(text.replace(each("(", ")"), " "))) == expected
+  expect all_named(identify(text.replace(" ", "+"), plus_is_space: true)) == expected
 }
 
 const android = "Mozilla/5.0 (Linux; Android 10; K)"
 const iphone = "Mozilla/5.0 (iPhone; CPU iPhone OS 17_2 like Mac OS X)"
 
 test "Edge and Firefox on phones win over the browsers that they imitate" {
-  (text, expected, set_aside) = each(
-    (
-      "{android} {webkit} Chrome/120.0.0.0 Mobile Safari/537.36 EdgA/120.0.2210.115",
-      "Edge 120.0.2210.115, Blink 120.0.0.0, Android 10",
-      "Chrome, Safari",
-    ),
-    (
-      "{iphone} {apple} FxiOS/121.0 Mobile/15E148 Safari/605.1.15",
-      "Firefox 121.0, WebKit 605.1.15, iOS 17_2",
-      "Safari",
-    ),
-    (
-      "{iphone} {apple} EdgiOS/120.0.2210.126 Version/17.0 Mobile/15E148 Safari/604.1",
-      "Edge 120.0.2210.126, WebKit 605.1.15, iOS 17_2",
-      "Safari",
-    ),
-  )
+  edge_on_android =
+    identify("{android} {webkit} Chrome/120.0.0.0 Mobile Safari/537.36 EdgA/120.0.2210.115")
+  expect all_named(edge_on_android) == Named {
+    client: ["Edge 120.0.2210.115"],
+    engine: ["Blink 120.0.0.0"],
+    platform: ["Android 10"],
+  }
 
-  expect summary(text) == expected
-  client = Table(rules, imitations).identify(text).client
-  expect client.set_aside.map(entry => entry.identity.name).join(", ") == set_aside
+  expect set_aside(edge_on_android.client) == ["Chrome", "Safari"]
+
+  firefox_on_ios = identify("{iphone} {apple} FxiOS/121.0 Mobile/15E148 Safari/605.1.15")
+  expect all_named(firefox_on_ios)
+    == Named { client: ["Firefox 121.0"], engine: ["WebKit 605.1.15"], platform: ["iOS 17_2"] }
+  expect set_aside(firefox_on_ios.client) == ["Safari"]
+
+  edge_on_ios =
+    identify("{iphone} {apple} EdgiOS/120.0.2210.126 Version/17.0 Mobile/15E148 Safari/604.1")
+  expect all_named(edge_on_ios) == Named {
+    client: ["Edge 120.0.2210.126"],
+    engine: ["WebKit 605.1.15"],
+    platform: ["iOS 17_2"],
+  }
+
+  expect set_aside(edge_on_ios.client) == ["Safari"]
 }
 
 type Browser = chrome | edge | firefox
@@ -130,30 +176,22 @@ test "a browser is named alone, with its own version, on every device" {
   browser = each(Browser.all)
   version = each("99.1", "121.0.3")
   text = user_agent(browser, each(Device.all), version)
-  expect summary(text).cut(',').0.lower_ascii() == "{browser} {version}"
+  expect named(identify(text).client).map(name => name.lower_ascii()) == ["{browser} {version}"]
 }
 
 test "two imitators of Chrome are reported together" {
-  expect summary("Chrome/120 Safari/537 OPR/106 Edg/120") == "Edge 120 or Opera 106, Blink 120, "
-}
-
-// The clients that are named, those that are set aside, and the unexplained products.
-fn clients(text: Str) -> (Text, Text, Text) {
-  report = Table(rules, imitations).with_harmless(harmless).identify(text)
-  (
-    summary(text).cut(',').0,
-    report.client.set_aside.map(entry => entry.identity.name).join(", "),
-    report.unexplained.map(token => token.text).join(", "),
-  )
+  expect all_named(identify("Chrome/120 Safari/537 OPR/106 Edg/120"))
+    == Named { client: ["Edge 120", "Opera 106"], engine: ["Blink 120"], platform: [] }
 }
 
 test "a robot that the table doesn't list is caught, and Googlebot wins over that" {
   bingbot = "Mozilla/5.0 AppleWebKit/537.36 (KHTML, like Gecko; compatible; bingbot/2.0; "
     + "+http://www.bing.com/bingbot.htm) Chrome/116.0 Safari/537.36"
-  expect clients(bingbot) == ("Other robot 2.0", "Chrome, Safari", "")
-  expect clients("Mozilla/5.0 (compatible; Googlebot/2.1; +http://www.google.com/bot.html)")
-    == ("Googlebot 2.1", "Other robot", "")
-  expect clients("Googlebot-Image/1.0") == ("Googlebot 1.0", "", "")
+  expect clients_in(bingbot)
+    == Clients { named: ["Other robot 2.0"], set_aside: ["Chrome", "Safari"] }
+  expect clients_in("Mozilla/5.0 (compatible; Googlebot/2.1; +http://www.google.com/bot.html)")
+    == Clients { named: ["Googlebot 2.1"], set_aside: ["Other robot"] }
+  expect clients_in("Googlebot-Image/1.0") == Clients { named: ["Googlebot 1.0"] }
 }
 
 test "a robot wins over every browser" {
@@ -165,37 +203,46 @@ test "a robot wins over every browser" {
     ("Googlebot-News/3", "Googlebot 3"),
   )
   browser = each("Chrome", "Edg", "Firefox", "MSIE", "OPR", "Safari", "(wv) Chrome")
-  expect clients("{browser}/9 (compatible; {robot})").0 == name
+  expect named(identify("{browser}/9 (compatible; {robot})").client) == [name]
 }
 
 test "a CUBOT phone isn't a robot, though a spider may claim to be one" {
   phone = "Mozilla/5.0 (Linux; Android 9; CUBOT X19 Build/PPR1) {webkit} "
     + "Chrome/120.0 Mobile Safari/537.36"
-  expect clients(phone) == ("Chrome 120.0", "Safari", "")
-  expect clients("{phone} Bytespider/1") == ("Other robot 1", "Chrome, Safari", "")
-  expect clients("{phone} bingbot/2") == ("Chrome 120.0", "Safari", "bingbot/2")
+  expect clients_in(phone) == Clients { named: ["Chrome 120.0"], set_aside: ["Safari"] }
+  expect clients_in("{phone} Bytespider/1")
+    == Clients { named: ["Other robot 1"], set_aside: ["Chrome", "Safari"] }
+  expect clients_in("{phone} bingbot/2")
+    == Clients { named: ["Chrome 120.0"], set_aside: ["Safari"], unexplained: ["bingbot/2"] }
 }
 
 test "a browser that the table doesn't list is left over" {
   samsung = "Mozilla/5.0 (Linux; Android 13; SM-S918B) {webkit} SamsungBrowser/23.0 "
     + "Chrome/115.0 Mobile Safari/537.36 [FBAV/445.0;]"
-  expect clients(samsung) == ("Chrome 115.0", "Safari", "SamsungBrowser/23.0, FBAV/445.0")
-  expect clients("{windows} {webkit} HeadlessChrome/120.0 Safari/537.36")
-    == ("Safari", "", "HeadlessChrome/120.0")
+  expect clients_in(samsung) == Clients {
+    named: ["Chrome 115.0"],
+    set_aside: ["Safari"],
+    unexplained: ["SamsungBrowser/23.0", "FBAV/445.0"],
+  }
+
+  expect clients_in("{windows} {webkit} HeadlessChrome/120.0 Safari/537.36")
+    == Clients { named: ["Safari"], unexplained: ["HeadlessChrome/120.0"] }
 }
 
 test "nothing is left over of a browser that the table lists" {
-  expect clients(user_agent(each(Browser.all), each(Device.all), "121.0")).2 == ""
+  expect identify(user_agent(each(Browser.all), each(Device.all), "121.0")).unexplained.is_empty()
 }
 
 test "a robot that says it's like Googlebot isn't Googlebot" {
-  expect clients("Mozilla/5.0 (compatible; Feedbot/1.0; like Googlebot)")
-    == ("Other robot 1.0", "", "")
-  expect clients("Zed/1 (LIKE Googlebot-Image/1.0)") == ("", "", "Zed/1, Googlebot-Image/1.0")
+  expect clients_in("Mozilla/5.0 (compatible; Feedbot/1.0; like Googlebot)")
+    == Clients { named: ["Other robot 1.0"] }
+  expect clients_in("Zed/1 (LIKE Googlebot-Image/1.0)")
+    == Clients { unexplained: ["Zed/1", "Googlebot-Image/1.0"] }
 
   real = "Mozilla/5.0 AppleWebKit/537.36 (KHTML, like Gecko; compatible; Googlebot/2.1) "
     + "Chrome/120.0 Safari/537.36"
-  expect clients(real) == ("Googlebot 2.1", "Chrome, Other robot, Safari", "")
+  expect clients_in(real)
+    == Clients { named: ["Googlebot 2.1"], set_aside: ["Chrome", "Other robot", "Safari"] }
 }
 
 // The names come from the table, so a rule that's added for Googlebot is held to this too.
@@ -213,26 +260,29 @@ test "each of Googlebot's names is Googlebot, unless the string says that it's o
   )
 
   text = each("Feedbot/9 ({lead}{name})", "{lead}{name} Feedbot/9")
-  expect clients(text).0.starts_with(if is_likeness { "Other robot 9" } else { "Googlebot" })
-}
-
-// The platforms that are named, and those that are set aside.
-fn platforms(text: Str) -> (Text, Text) {
-  finding = Table(rules, imitations).identify(text).platform
-  (
-    summary(text).cut_last(',').1?.trim() else panic("a summary has three parts"),
-    finding.set_aside.map(entry => entry.identity.name).join(", "),
-  )
+  finding = identify(text).client
+  if is_likeness {
+    expect named(finding) == ["Other robot 9"]
+  } else {
+    expect finding.only()?.name == "Googlebot"
+  }
 }
 
 test "an iPhone or an iPod isn't a Mac" {
   firefox = "Mozilla/5.0 (iPhone; CPU OS 13_3 like Mac OS X) FxiOS/21.0"
-  expect clients(firefox) == ("Firefox 21.0", "", "")
-  expect platforms(firefox) == ("iOS 13_3", "macOS")
-  expect platforms("Mozilla/5.0 (iPod touch; CPU OS 13_3 like Mac OS X)") == ("iOS 13_3", "macOS")
-  expect platforms("Mozilla/5.0 (iPod; U; CPU like Mac OS X; en)") == ("iOS", "macOS")
-  expect platforms("(iPhone; CPU iPhone OS 17_1 like Mac OS X)") == ("iOS 17_1", "macOS")
-  expect platforms("(Macintosh; Intel Mac OS X 10_15_7)") == ("macOS 10_15_7", "")
+  expect clients_in(firefox) == Clients { named: ["Firefox 21.0"] }
+
+  (text, expected) = each(
+    (firefox, "iOS 13_3"),
+    ("Mozilla/5.0 (iPod touch; CPU OS 13_3 like Mac OS X)", "iOS 13_3"),
+    ("Mozilla/5.0 (iPod; U; CPU like Mac OS X; en)", "iOS"),
+    ("(iPhone; CPU iPhone OS 17_1 like Mac OS X)", "iOS 17_1"),
+  )
+  platform = identify(text).platform
+  expect named(platform) == [expected] and set_aside(platform) == ["macOS"]
+
+  mac = identify("(Macintosh; Intel Mac OS X 10_15_7)").platform
+  expect named(mac) == ["macOS 10_15_7"] and mac.set_aside.is_empty()
 }
 
 test "every iOS device is on iOS, however it words the system's version" {
@@ -247,10 +297,12 @@ test "every iOS device is on iOS, however it words the system's version" {
   )
 
   text = "Mozilla/5.0 ({device}; U; {system} like Mac OS X; en)"
-  expect platforms(each(text, text.lower_ascii())) == (expected, "macOS")
+  platform = identify(each(text, text.lower_ascii())).platform
+  expect named(platform) == [expected] and set_aside(platform) == ["macOS"]
 }
 
 test "a Mac stays a Mac if a device's name is only part of a word" {
   app = each("iPhoneSync/2", "MyiPod/2", "iPodcast", "iPadKit")
-  expect platforms("{app} (Macintosh; Intel Mac OS X 10_15_7)") == ("macOS 10_15_7", "")
+  platform = identify("{app} (Macintosh; Intel Mac OS X 10_15_7)").platform
+  expect named(platform) == ["macOS 10_15_7"] and platform.set_aside.is_empty()
 }

@@ -1,12 +1,6 @@
 // Strings from a log that writes each space as "+".
 import clientid { Report, Rule, Table }
-import ./helpers { client }
-
-fn clients(report: Report) -> List<Text> {
-  report.client.best.map(identity => {
-    if identity.version is some(version) { "{identity.name} {version}" } else { identity.name }
-  })
-}
+import ./helpers { client, named }
 
 fn unexplained(report: Report) -> List<(Text, Int)> {
   report.unexplained.map(token => (token.text, Int(token.start)))
@@ -14,48 +8,48 @@ fn unexplained(report: Report) -> List<(Text, Int)> {
 
 test "plus signs and real spaces both continue a phrase" {
   text = each("Zed+Kit/3", "Zed+++Kit/3", "+Zed+ Kit/3+")
-  expect clients(Table([client("Zed Kit", "Zed Kit")], []).identify(text, plus_is_space: true))
+  expect named(Table([client("Zed Kit", "Zed Kit")], []).identify(text, plus_is_space: true).client)
     == ["Zed Kit 3"]
 }
 
 test "another separator still ends a phrase, and nothing else is decoded" {
   text = each("Zed;+Kit/3", "Zed%20Kit/3", "Zed%2BKit/3")
   known = Table([client("Zed Kit", "Zed Kit"), client("Zed+Kit", "Zed+Kit")], [])
-  expect clients(known.identify(text, plus_is_space: true)).is_empty()
+  expect named(known.identify(text, plus_is_space: true).client).is_empty()
 }
 
 test "exceptions and harmless tokens work in a log's string" {
   known = Table([Rule { ..client("App", "App"), exceptions: ["Test*"] }], [])
     .with_harmless(["like Gecko"])
-  expect clients(known.identify("App/1+(a;+Tester)", plus_is_space: true)).is_empty()
+  expect named(known.identify("App/1+(a;+Tester)", plus_is_space: true).client).is_empty()
 
   report = known.identify("App/1+like+Gecko+Zed/2", plus_is_space: true)
-  expect clients(report) == ["App 1"] and unexplained(report) == [("Zed/2", 17)]
+  expect named(report.client) == ["App 1"] and unexplained(report) == [("Zed/2", 17)]
 }
 
 test "no plus sign in a log is taken for a real one, and one table serves both kinds of string" {
   known = Table([client("App", "App"), client("Notepad++", "Notepad++")], [])
   logged = known.identify("App/1.0+build5", plus_is_space: true)
-  expect clients(logged) == ["App 1.0"] and unexplained(logged) == [("build5", 8)]
-  expect clients(known.identify("Notepad++/8.6", plus_is_space: true)).is_empty()
+  expect named(logged.client) == ["App 1.0"] and unexplained(logged) == [("build5", 8)]
+  expect named(known.identify("Notepad++/8.6", plus_is_space: true).client).is_empty()
 
   ordinary = known.identify("App/1.0+build5")
-  expect clients(ordinary) == ["App 1.0+build5"] and unexplained(ordinary).is_empty()
-  expect clients(known.identify("Notepad++/8.6")) == ["Notepad++ 8.6"]
+  expect named(ordinary.client) == ["App 1.0+build5"] and unexplained(ordinary).is_empty()
+  expect named(known.identify("Notepad++/8.6").client) == ["Notepad++ 8.6"]
 }
 
 test "a plus sign in a log ends a version, so a pre-release is taken for its release" {
   known = Table([Rule { ..client("Kit", "Kit"), at_least: "2" }], [])
-  expect clients(known.identify("Kit/2+beta")).is_empty()
+  expect named(known.identify("Kit/2+beta").client).is_empty()
 
   logged = known.identify("Kit/2+beta", plus_is_space: true)
-  expect clients(logged) == ["Kit 2"] and unexplained(logged) == [("beta", 6)]
+  expect named(logged.client) == ["Kit 2"] and unexplained(logged) == [("beta", 6)]
 }
 
 test "an exception or a harmless token with a plus sign in its name is never found in a log" {
   known = Table([Rule { ..client("App", "App"), exceptions: ["C++"] }], []).with_harmless(["C++"])
   report = known.identify("App/1+C++", plus_is_space: true)
-  expect clients(report) == ["App 1"] and unexplained(report) == [("C", 6)]
+  expect named(report.client) == ["App 1"] and unexplained(report) == [("C", 6)]
 }
 
 test "a log's string with no words names nothing" {
@@ -67,7 +61,7 @@ test "a log's string with no words names nothing" {
 
 test "a token's text is as the log wrote it" {
   report = Table([client("App", "App")], []).identify("é+App+13+Zéd/+ +2.0+", plus_is_space: true)
-  expect clients(report) == ["App 13"]
+  expect named(report.client) == ["App 13"]
   expect report.client.best[0].evidence.map(token => (token.text, token.start)) == [("App+13", 3)]
   expect unexplained(report) == [("é", 0), ("Zéd/+ +2.0", 10)]
 }
