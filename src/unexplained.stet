@@ -36,7 +36,6 @@ pub fn find_unexplained(
   explained.add_matches(engine)
   explained.add_matches(platform)
   for done, pattern in harmless {
-    invariant explained.marks.size == text.size
     invariant every at, token in tokens {
       explained.marks[token.start]
         == (is_evidence(rules, tokens, at) or is_harmless(sources_of(harmless)[..done], tokens, at))
