@@ -1,7 +1,7 @@
 // Reads a string from a log that writes each space as "+".
 part proofs/logs
 
-import ./meaning { as_written, shared, tokens_read }
+import ./meaning { shared, tokens_read }
 import ./syntax { Token }
 
 // The tokens of the string with spaces. Evidence has to be really in the caller's string, so a text

@@ -10,7 +10,7 @@ import ./meaning {
 }
 import ./patterns { Pattern, SharedToken, TokenFlaw, TokenIndex }
 import ./ranking { CircularImitation, Imitation, Ranking }
-import ./rules { BadRule, Identity, Kind, Rule }
+import ./rules { BadRule, Kind, Rule }
 import ./syntax
 import ./unexplained { evidence_is_all_shown, find_unexplained, sources_of }
 

@@ -7,7 +7,7 @@ pub spec fn has_spaces_for_plus_signs(spaced: [u8], logged: [u8]) -> Bool {
   }
 }
 
-pub proof fn only_plus_signs_change(text: [u8]) {
+proof fn only_plus_signs_change(text: [u8]) {
   claim has_spaces_for_plus_signs(text.replace("+", " "), text)
 
   if text.size > 0 { only_plus_signs_change(text[1..]) }

@@ -1,10 +1,10 @@
 // Shows that a log's string and the string with spaces have answers that differ only in their
 // tokens' text.
 import /src/findings { Finding }
-import /src/logs { has_spaces_for_plus_signs, only_plus_signs_change }
+import /src/logs { has_spaces_for_plus_signs }
 import /src/meaning {
-  Question, Role, counts_as_product, covers, has_identity, is_highest, is_hit, is_sorted_by_name,
-  occurs_at, reads_version, relies_on, rule_matches, tokens_read, unexplained_before,
+  Question, Role, counts_as_product, covers, has_identity, is_highest, is_sorted_by_name,
+  reads_version, relies_on, rule_matches, tokens_read, unexplained_before,
 }
 import /src/patterns { SharedToken }
 import /src/ranking { Imitation }

@@ -1,14 +1,11 @@
 // Shows that meaning.stet leaves only one answer, which can't depend on the order of the table.
 import /src/findings { Finding }
 import /src/meaning {
-  Question, Role, has_identity, imitates, is_ascending, is_highest, is_sorted_by_name,
-  is_unexplained, is_valid_table, unexplained_before,
+  Question, Role, has_identity, is_ascending, is_sorted_by_name, is_valid_table, unexplained_before,
 }
 import /src/patterns { SharedToken }
 import /src/ranking { Imitation, Ranking }
-import /src/rules { Identity, Kind, Rule }
-import /src/syntax { Token }
-import /src/version { Version }
+import /src/rules { Identity, Rule }
 
 // The lists differ at most in their order, and in how often an item is repeated.
 pub spec fn have_same_items<T: Exact>(a: [T], b: [T]) -> Bool {
